@@ -1,0 +1,20 @@
+# Notes
+
+## Open questions about the spec
+- **Does the auditor have to take the log's word that its entries are sorted?** Two adjacent
+  neighbors say nothing about an entry that was filed out of order. We assume not, so each node of
+  the tree also commits to the earliest and latest stamp below it. The price is that the hashes
+  aren't those of a Certificate Transparency log, though the tree's shape is.
+- **What does a window past the last entry prove?** The log can still append into it, and a server
+  can show an old head. The spec wants such a proof accepted, so it is, with the verdict
+  `:empty_so_far` in place of `:empty`. Getting a recent head is left to the auditor.
+- **Which signature?** The spec names none. We use Ed25519, so that an auditor can't sign.
+
+## Rules that must always hold
+1. No window that contains an entry gets an accepted proof against that head.
+2. The neighbors in an accepted proof are adjacent in the tree. A boundary marker only stands in
+   for one at that end of the log.
+3. The earlier neighbor is stamped before the window opens, and the later one after it closes.
+4. The builder makes a proof for every truly empty window, and that proof is accepted.
+5. Without the marked call, a head whose signature fails is refused.
+6. The log only grows at its end, and stays in timestamp order.

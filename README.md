@@ -1,0 +1,3 @@
+# absence
+
+Proves that an append-only audit log has no entry inside a time window.
