@@ -61,3 +61,55 @@ fn parent(level: [Node], index: Int) -> Node {
   left = level[2 * index]
   if level.get(2 * index + 1) is some(right) { join(left, right) } else { left }
 }
+
+// Returns the siblings on the way up from the leaf at this index, lowest first.
+pub fn Tree.path(self, index: Int) -> List<Node> {
+  require 0 <= index < @levels[0].size
+
+  var path = List<Node>(), at = index
+  for level in @levels {
+    if level.get(sibling_index(at)) is some(sibling) { path.push(sibling) }
+    at /= 2
+  }
+
+  path
+}
+
+fn sibling_index(index: Int) -> Int {
+  if index % 2 == 0 { index + 1 } else { index - 1 }
+}
+
+// An entry, its position in the log, and the path that shows it to be there.
+pub data Inclusion { index: Size, entry: Entry, path: List<Node> }
+
+// An entry that's in a tree is out of order if one to its left is later, or one to its right is
+// earlier.
+pub type Placement = in_order | out_of_order | not_included
+
+// Follows the path up a tree that has `size` leaves and this root. The index and the size decide
+// which side each sibling is on, and how many there are, so the path has no say in either.
+pub fn Inclusion.placement(self, size: Size, root: Node?) -> Placement {
+  if @index >= size { return :not_included }
+
+  time = @entry.time
+  var node = leaf(@entry), at: Int = @index, width: Int = size, used = 0, is_in_order = true
+  while width > 1 {
+    if sibling_index(at) < width {
+      sibling = @path.get(used) else return :not_included
+      used += 1
+      if at % 2 == 0 {
+        if sibling.earliest < time { is_in_order = false }
+        node = join(node, sibling)
+      } else {
+        if sibling.latest > time { is_in_order = false }
+        node = join(sibling, node)
+      }
+    }
+
+    at /= 2
+    width = (width + 1) / 2
+  }
+
+  if used < @path.size or root != node { return :not_included }
+  if is_in_order { :in_order } else { :out_of_order }
+}

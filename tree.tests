@@ -39,3 +39,52 @@ test "the root spans all the entries, in whatever order they come" (entries: Lis
   expect root?.earliest == entries.map(entry => entry.time).min()
   expect root?.latest == entries.map(entry => entry.time).max()
 }
+
+fn inclusion_of(entries: [Entry], index: Size) -> Inclusion {
+  Inclusion { index, entry: entries[index], path: tree_of(entries).path(index) }
+}
+
+test "each entry's path places it at its own index and at no other" {
+  size = each(1..20)
+  entries = List.filled_by(size, i => entry_at(i))
+  root = tree_of(entries).root()
+  for index in 0..size {
+    honest = inclusion_of(entries, index)
+    for claimed in 0..size + 2 {
+      expect Inclusion { ..honest, index: claimed }.placement(size, root)
+        == if claimed == index { Placement.in_order } else { Placement.not_included }
+    }
+  }
+}
+
+type Damage = time | payload | hash | earliest | latest | too_short | too_long
+
+test "a changed entry or path isn't included" {
+  entries = List.filled_by(7, i => entry_at(i))
+  var inclusion = inclusion_of(entries, each(0..7))
+  step = each(0..inclusion.path.size)
+  match each(Damage.all) {
+    :time => inclusion.entry.time += 1us
+    :payload => inclusion.entry.payload.push(0)
+    :hash => inclusion.path[step].hash[31] ^= 1
+    :earliest => inclusion.path[step].earliest += 1us
+    :latest => inclusion.path[step].latest -= 1us
+    :too_short => _ = inclusion.path.remove(step)
+    :too_long => inclusion.path.push(inclusion.path[step])
+  }
+
+  expect inclusion.placement(7, tree_of(entries).root()) == :not_included
+}
+
+type FewStamps = List<u8> where it.size <= 20
+
+test "an entry is out of order if any other is on the wrong side of it" (stamps: FewStamps) {
+  entries = stamps.map(stamp => entry_at(stamp % 8))
+  root = tree_of(entries).root()
+  for index, entry in entries {
+    is_in_order = entries[..index].all(other => other.time <= entry.time)
+      and entries[index..].all(other => other.time >= entry.time)
+    expect inclusion_of(entries, index).placement(entries.size, root)
+      == if is_in_order { Placement.in_order } else { Placement.out_of_order }
+  }
+}
