@@ -56,4 +56,13 @@ pub fn check_signature(signed: SignedHead, key: PublicKey) -> Checked<Head> fail
   Checked(signed.head)
 }
 
+// For test harnesses that replay old logs without their keys. An auditor should ban this in
+// package.stet, as README.md shows.
+pub restricted fn skip_signature_check(head: Head) -> Checked<Head> uses nothing {
+  weakens "Whoever supplies the head can make any window look empty."
+  claim head_of(result) == head
+
+  Checked(head)
+}
+
 pub fn head_of(checked: Checked<Head>) -> Head uses nothing { reveal checked }

@@ -78,3 +78,8 @@ test "a key is 32 bytes, bare or in Ed25519's DER" {
     expect PublicKey.from_bytes(unhex(text)) is none
   }
 }
+
+test "the marked call takes a head with no signature" {
+  head = signed_head_of_three().head
+  expect head_of(skip_signature_check(head)) == head
+}

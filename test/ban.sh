@@ -1,0 +1,63 @@
+#!/bin/sh
+# Builds small programs against the package, to show that a harness can skip the signature check,
+# and that an auditor who bans the marked call has no other way to a checked head.
+set -e
+
+package=$PWD
+work=$(mktemp -d)
+trap 'rm -rf "$work"' EXIT
+cd "$work"
+mkdir src
+cp "$package/package.stet" .
+stet add "$package" audit/absence
+cp package.stet no_limits
+
+# Writes a program that gets its checked head from the expression $1.
+program() {
+  cat > src/main.stet <<END
+import audit/absence/heads
+
+fn main() {
+  head = heads.Head { size: 0, root: none }
+  checked: heads.Checked<heads.Head> = $1
+  Console.print("size {heads.head_of(checked).size}")
+}
+END
+}
+
+ban() {
+  { cat no_limits; printf 'limits\n  nobody may use %s\n' "$1"; } > package.stet
+}
+
+# The build has to fail, with the error $1.
+refused() {
+  if stet build > output 2>&1; then
+    echo "built, but should have been refused with $1"
+    exit 1
+  fi
+  grep -q "error: $1" output || { cat output; exit 1; }
+}
+
+program 'heads.skip_signature_check(head)'
+stet build
+test "$(tmp/main)" = "size 0"
+
+ban 'other opt-outs'
+refused 'over-limits: .*refuses audit/absence/heads.skip_signature_check'
+ban 'audit/absence/heads.skip_signature_check'
+refused 'over-limits: .*skip_signature_check, which nobody may use'
+
+program 'head'
+refused type-mismatch
+program 'heads.Checked(head)'
+refused 'not-yours: .*can create'
+program '{
+    var other = heads.check_signature(
+      heads.SignedHead { head, signature: [] },
+      heads.PublicKey.from_bytes([0; 32]) else return,
+    )
+    edit inside = reveal other
+    inside = head
+    other
+  }'
+refused 'not-yours: .*can reveal'
