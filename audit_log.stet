@@ -1,0 +1,41 @@
+// The log's side, which keeps the entries and makes heads and proofs from them.
+
+pub module
+
+import ./absence { Entry }
+import ./heads { Head }
+import ./tree { Tree }
+
+pub type AuditLog { pub readonly entries: List<Entry>, tree: Tree }
+  claim every i in 1..@entries.size { @entries[i - 1].time <= @entries[i].time }
+
+pub fn AuditLog.new() -> AuditLog uses nothing {
+  claim result.entries.is_empty()
+
+  AuditLog { entries: [], tree: Tree.new() }
+}
+
+// The entry was stamped before the log's last one, whose time is `latest`.
+pub data Backdated { latest: Moment }
+
+Backdated is Shown {
+  fn text(self) -> Text {
+    "the entry is stamped before the log's last one, at {@latest}"
+  }
+}
+
+// Entries may share a stamp, and then keep the order that they came in.
+pub fn AuditLog.append(edit self, take entry: Entry) fails Backdated uses nothing {
+  claim fails == ((old @entries).last() is some(last) and (old entry).time < last.time)
+  claim if succeeds { @entries == old @entries + [old entry] } else { identical(self, old self) }
+
+  if @entries.last() is some(last) and entry.time < last.time {
+    fail Backdated { latest: last.time }
+  }
+
+  @tree.push(tree.leaf(entry))
+  @entries.push(entry)
+}
+
+// Returns the head over all the entries so far, for the caller to sign.
+pub fn AuditLog.head(self) -> Head uses nothing { Head { size: @entries.size, root: @tree.root() } }

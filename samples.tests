@@ -1,0 +1,15 @@
+// Sample logs, for the other tests to share.
+import ./absence { Entry }
+import ./audit_log { AuditLog }
+
+pub fn at(seconds: Int) -> Moment { Moment.from_seconds(seconds) }
+
+pub fn entry_at(seconds: Int) -> Entry {
+  Entry { time: at(seconds), payload: "at {seconds}".into_bytes() }
+}
+
+pub fn log_of(stamps: [Int]) -> AuditLog {
+  var log = AuditLog.new()
+  for stamp in stamps { log.append(entry_at(stamp)) }
+  log
+}
