@@ -1,5 +1,5 @@
 // Sample logs, for the other tests to share.
-import ./absence { Entry }
+import ./absence { Entry, Window }
 import ./audit_log { AuditLog }
 
 pub fn at(seconds: Int) -> Moment { Moment.from_seconds(seconds) }
@@ -13,3 +13,5 @@ pub fn log_of(stamps: [Int]) -> AuditLog {
   for stamp in stamps { log.append(entry_at(stamp)) }
   log
 }
+
+pub fn window(opens: Int, closes: Int) -> Window { Window.new(at(opens), at(closes)) }

@@ -88,14 +88,18 @@ pub type Placement = in_order | out_of_order | not_included
 
 // Follows the path up a tree that has `size` leaves and this root. The index and the size decide
 // which side each sibling is on, and how many there are, so the path has no say in either.
-pub fn Inclusion.placement(self, size: Size, root: Node?) -> Placement {
-  if @index >= size { return :not_included }
+pub fn placement(inclusion: Inclusion, size: Size, root: Node?) -> Placement {
+  if inclusion.index >= size { return :not_included }
 
-  time = @entry.time
-  var node = leaf(@entry), at: Int = @index, width: Int = size, used = 0, is_in_order = true
+  time = inclusion.entry.time
+  var node = leaf(inclusion.entry)
+  var at: Int = inclusion.index
+  var width: Int = size
+  var used = 0
+  var is_in_order = true
   while width > 1 {
     if sibling_index(at) < width {
-      sibling = @path.get(used) else return :not_included
+      sibling = inclusion.path.get(used) else return :not_included
       used += 1
       if at % 2 == 0 {
         if sibling.earliest < time { is_in_order = false }
@@ -110,6 +114,6 @@ pub fn Inclusion.placement(self, size: Size, root: Node?) -> Placement {
     width = (width + 1) / 2
   }
 
-  if used < @path.size or root != node { return :not_included }
+  if used < inclusion.path.size or root != node { return :not_included }
   if is_in_order { :in_order } else { :out_of_order }
 }

@@ -51,7 +51,7 @@ test "each entry's path places it at its own index and at no other" {
   for index in 0..size {
     honest = inclusion_of(entries, index)
     for claimed in 0..size + 2 {
-      expect Inclusion { ..honest, index: claimed }.placement(size, root)
+      expect placement(Inclusion { ..honest, index: claimed }, size, root)
         == if claimed == index { Placement.in_order } else { Placement.not_included }
     }
   }
@@ -73,7 +73,7 @@ test "a changed entry or path isn't included" {
     :too_long => inclusion.path.push(inclusion.path[step])
   }
 
-  expect inclusion.placement(7, tree_of(entries).root()) == :not_included
+  expect placement(inclusion, 7, tree_of(entries).root()) == :not_included
 }
 
 type FewStamps = List<u8> where it.size <= 20
@@ -84,7 +84,7 @@ test "an entry is out of order if any other is on the wrong side of it" (stamps:
   for index, entry in entries {
     is_in_order = entries[..index].all(other => other.time <= entry.time)
       and entries[index..].all(other => other.time >= entry.time)
-    expect inclusion_of(entries, index).placement(entries.size, root)
+    expect placement(inclusion_of(entries, index), entries.size, root)
       == if is_in_order { Placement.in_order } else { Placement.out_of_order }
   }
 }
