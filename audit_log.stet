@@ -2,7 +2,7 @@
 
 pub module
 
-import ./absence { Entry }
+import ./absence { Entry, Inclusion, Proof, Window }
 import ./heads { Head }
 import ./tree { Tree }
 
@@ -39,3 +39,25 @@ pub fn AuditLog.append(edit self, take entry: Entry) fails Backdated uses nothin
 
 // Returns the head over all the entries so far, for the caller to sign.
 pub fn AuditLog.head(self) -> Head uses nothing { Head { size: @entries.size, root: @tree.root() } }
+
+// There's no proof, since the window holds an entry. `index` is that of its first.
+pub data NotEmpty { index: Size }
+
+NotEmpty is Shown {
+  fn text(self) -> Text { "entry {@index} is inside the window" }
+}
+
+// Builds a proof against the head that `head` returns now.
+pub fn AuditLog.prove_empty(self, window: Window) -> Proof fails NotEmpty uses nothing {
+  gap = @entries.partition_point(entry => entry.time < window.opens)
+  if @entries.get(gap) is some(next) and next.time <= window.closes { fail NotEmpty { index: gap } }
+
+  Proof {
+    earlier: if gap == 0 { :log_start } else { :neighbor(@inclusion(gap - 1)) },
+    later: if gap == @entries.size { :log_end } else { :neighbor(@inclusion(gap)) },
+  }
+}
+
+fn AuditLog.inclusion(self, index: Size) -> Inclusion {
+  Inclusion { index, entry: @entries[index], path: @tree.path(index) }
+}

@@ -1,4 +1,5 @@
-import ./samples { at, entry_at, log_of }
+import ./absence { Verdict }
+import ./samples { at, entry_at, first_moment, last_moment, log_of, window }
 
 expect AuditLog.new().head() == Head { size: 0, root: none }
 
@@ -19,4 +20,59 @@ test "entries that share a stamp keep their order" {
   second = Entry { time: at(10), payload: [] }
   log.append(second)
   expect log.entries == [entry_at(10), second]
+}
+
+fn audit(log: AuditLog, asked: Window) -> Verdict {
+  absence.check_proof(heads.skip_signature_check(log.head()), asked, log.prove_empty(asked))
+}
+
+test "the neighbors are the nearest entries, even among ties" {
+  proof = log_of([10, 10, 20, 20]).prove_empty(window(11, 19))
+  expect proof.earlier is :neighbor(earlier) and earlier.index == 1
+  expect proof.later is :neighbor(later) and later.index == 2
+}
+
+test "a window at either end gets a boundary marker" {
+  expect log_of([10]).prove_empty(window(0, 9)).earlier == :log_start
+  expect log_of([10]).prove_empty(window(11, 19)).later == :log_end
+  expect log_of([]).prove_empty(window(0, 9)) == Proof { earlier: :log_start, later: :log_end }
+}
+
+test "every gap in a log of any shape gets an accepted proof" {
+  size = each(0..35)
+  log = log_of(List.filled_by(size, i => 2 * i + 1))
+  for gap in 0..size { expect audit(log, window(2 * gap, 2 * gap)) == :empty }
+  expect audit(log, window(2 * size, 2 * size)) == :empty_so_far
+}
+
+test "a proof still holds against its own head after the log grows" {
+  var log = log_of([10, 20, 30])
+  head = heads.skip_signature_check(log.head())
+  proof = log.prove_empty(window(11, 19))
+  log.append(entry_at(40))
+  expect absence.check_proof(head, window(11, 19), proof) == :empty
+}
+
+test "the first and last moments work like any others" {
+  (first, last) = (first_moment(), last_moment())
+  var log = AuditLog.new()
+  for time in [first, last] { log.append(Entry { time, payload: [] }) }
+  expect audit(log, Window.new(first + 1us, last - 1us)) == :empty
+  expect log.prove_empty(Window.new(first, last)) fails NotEmpty { index: 0 }
+  expect log.prove_empty(Window.new(last, last)) fails NotEmpty { index: 1 }
+}
+
+type FewStamps = List<u8> where it.size <= 40
+
+test "an audit agrees with reading the whole log" (drawn: FewStamps, start: u8, length: u8) {
+  stamps = drawn.map(stamp => Int(stamp % 64)).sorted()
+  opens = Int(start % 64)
+  closes = opens + length % 8
+  log = log_of(stamps)
+  if stamps.find_where(stamp => opens <= stamp <= closes) is some(inside) {
+    expect log.prove_empty(window(opens, closes)) fails NotEmpty { index: inside }
+  } else {
+    expect audit(log, window(opens, closes))
+      == if stamps.any(stamp => stamp > closes) { Verdict.empty } else { Verdict.empty_so_far }
+  }
 }

@@ -4,6 +4,12 @@ import ./audit_log { AuditLog }
 
 pub fn at(seconds: Int) -> Moment { Moment.from_seconds(seconds) }
 
+pub fn first_moment() -> Moment {
+  Moment.checked_from_micros(-(1 << 59)) else panic("in range")
+}
+
+pub fn last_moment() -> Moment { Moment.checked_from_micros(1 << 59) else panic("in range") }
+
 pub fn entry_at(seconds: Int) -> Entry {
   Entry { time: at(seconds), payload: "at {seconds}".into_bytes() }
 }
