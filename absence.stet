@@ -5,6 +5,7 @@
 
 pub module
 
+import json { Json }
 import ./heads { Checked, Head }
 import ./tree
 
@@ -34,6 +35,7 @@ pub type Later = log_end | neighbor(Inclusion)
 
 // A proof doesn't carry its window or its head, so that the auditor has to check it against theirs.
 pub data Proof { earlier: Earlier, later: Later }
+pub Proof is Json
 
 // `:empty_so_far` means that the head has no entry after the window, so the log may still append
 // one inside it, or may have since it signed that head.

@@ -1,4 +1,4 @@
-import ./samples { at, entry_at, window }
+import ./samples { at, entry_at, first_moment, last_moment, window }
 
 // A server that signs whatever tree it likes, sorted or not, and offers any entries as neighbors.
 type Server { entries: List<Entry>, tree: tree.Tree }
@@ -114,4 +114,22 @@ test "no two entries of any tree prove an occupied window empty" (drawn: FewStam
       expect server.answer(window(opens, closes), earlier, later) fails _
     }
   }
+}
+
+test "a proof reads back from JSON" (proof: Proof) {
+  expect json.decode<Proof>(json.encode(proof)) == proof
+}
+
+test "so does one with the most distant stamps" {
+  entry = Entry { time: each(first_moment(), last_moment()), payload: [] }
+  proof = Proof { earlier: :neighbor(Inclusion { index: 0, entry, path: [] }), later: :log_end }
+  expect json.decode<Proof>(json.encode(proof)) == proof
+}
+
+test "a proof's JSON keeps its layout" {
+  expect json.encode(Server.new([10, 20]).offer(1, 2))
+    == `{"earlier":{"neighbor":{"index":1,`
+      + `"entry":{"time":"1970-01-01T00:00:20.000Z","payload":"YXQgMjA="},`
+      + `"path":[{"earliest":"1970-01-01T00:00:10.000Z","latest":"1970-01-01T00:00:10.000Z",`
+      + `"hash":"5n4AdH/SqeRYCl3hgCR3rNk7EvBVQsbBpn535NCoZkQ="}]}},"later":"log_end"}`
 }

@@ -3,6 +3,7 @@
 
 pub module
 
+import json { Json }
 import verify
 import ./tree
 
@@ -13,6 +14,7 @@ pub data Head { size: Size, root: Node? } where (size == 0) == (root is none)
 
 // The signature is Ed25519's, over `head.bytes_to_sign()`.
 pub data SignedHead { head: Head, signature: List<u8> }
+pub SignedHead is Json
 
 // Keeps a signature that the log's key made for another purpose from passing as a head's.
 const signing_context = "absence tree head v1\n"

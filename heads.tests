@@ -83,3 +83,15 @@ test "the marked call takes a head with no signature" {
   head = signed_head_of_three().head
   expect head_of(skip_signature_check(head)) == head
 }
+
+test "a signed head reads back from JSON" {
+  signed = signed_head_of_three()
+  expect json.decode<SignedHead>(json.encode(signed)) == signed
+}
+
+test "a head whose size contradicts its root isn't read" {
+  expect json.try_decode<SignedHead>(`{"head":{"size":0},"signature":""}`) is not none
+  expect json.try_decode<SignedHead>(`{"head":{"size":3},"signature":""}`) is none
+  rooted = json.encode(signed_head_of_three()).replace(`"size":3`, `"size":0`)
+  expect json.try_decode<SignedHead>(rooted) is none
+}
