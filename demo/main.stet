@@ -1,0 +1,80 @@
+// Plays both sides of an audit of a door's log, which talk to each other only in JSON.
+// LOG_KEY holds the log's Ed25519 private key, in PEM.
+import absence { Entry, Proof, Window }
+import json
+import keys { Key, Keys }
+import time
+import absence/audit_log { AuditLog }
+import absence/heads { Head, PublicKey, SignedHead }
+
+data BadKey {}
+
+BadKey is Shown {
+  fn text(self) -> Text { "set LOG_KEY to an Ed25519 private key, in PEM" }
+}
+
+fn at(clock: Str) -> Moment {
+  time.parse("2027-01-07T{clock}:00Z") else panic("not a time")
+}
+
+// The log's side. The package never sees the private key.
+fn sign(head: Head, key: Key) -> SignedHead {
+  :ok(signature) = Keys.sign_with(key, :ed25519, head.bytes_to_sign()) else fail BadKey {}
+  SignedHead { head, signature }
+}
+
+// The auditor's side. It trusts only the public key, and its own choice of window.
+fn audit(key: PublicKey, window: Window, head_json: Str, proof_json: Str) -> Text {
+  verdict = {
+    head = heads.check_signature(json.decode<SignedHead>(head_json), key)
+    absence.check_proof(head, window, json.decode<Proof>(proof_json))
+  } catch e {
+    return "refused: {e}"
+  }
+
+  match verdict {
+    :empty => "nothing was recorded"
+    :empty_so_far => "nothing was recorded as of this head"
+  }
+}
+
+fn main() {
+  private_key = Keys.get_private_key("LOG_KEY") else fail BadKey {}
+  :ok(der, _) = Keys.public_parts(private_key) else fail BadKey {}
+  public_key = PublicKey.from_bytes(der) else fail BadKey {}
+
+  var log = AuditLog.new()
+  for (clock, event) in [("09:00", "unlocked"), ("12:30", "opened"), ("17:00", "locked")] {
+    log.append(Entry { time: at(clock), payload: copy event.bytes })
+  }
+
+  signed = sign(log.head(), private_key)
+  head_json = json.encode(signed)
+  for (from, to) in [
+    ("06:00", "08:00"),
+    ("10:00", "12:00"),
+    ("12:00", "13:00"),
+    ("18:00", "23:00"),
+  ] {
+    window = Window.new(at(from), at(to))
+    proof = log.prove_empty(window) catch e {
+      Console.print("{from} to {to}: no proof: {e}")
+      continue
+    }
+
+    Console.print("{from} to {to}: {audit(public_key, window, head_json, json.encode(proof))}")
+  }
+
+  // A dishonest server tries to hide the entry at 12:30.
+  lunch = Window.new(at("12:00"), at("13:00"))
+  morning = log.prove_empty(Window.new(at("10:00"), at("11:00")))
+  afternoon = log.prove_empty(Window.new(at("14:00"), at("15:00")))
+  spliced = json.encode(Proof { earlier: morning.earlier, later: afternoon.later })
+  Console.print("a spliced proof: {audit(public_key, lunch, head_json, spliced)}")
+
+  blank = AuditLog.new()
+  forged = json.encode(SignedHead { ..signed, head: blank.head() })
+  Console.print(
+    "a forged head: {audit(public_key, lunch, forged, json.encode(blank.prove_empty(lunch)))}"
+  )
+}

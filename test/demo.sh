@@ -1,0 +1,17 @@
+#!/bin/sh
+# Runs the demo with a fresh key, so that a real signature goes from the log to the auditor.
+set -e
+
+work=$(mktemp -d)
+trap 'rm -rf "$work"' EXIT
+stet build demo/main.stet -o "$work/demo"
+LOG_KEY=$(openssl genpkey -algorithm ed25519) "$work/demo" > "$work/output"
+
+diff - "$work/output" <<END
+06:00 to 08:00: nothing was recorded
+10:00 to 12:00: nothing was recorded
+12:00 to 13:00: no proof: entry 1 is inside the window
+18:00 to 23:00: nothing was recorded as of this head
+a spliced proof: refused: the proof's two sides aren't next to each other in the log
+a forged head: refused: the tree head isn't signed by the log's key
+END
