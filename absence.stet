@@ -7,6 +7,7 @@ pub module
 
 import json { Json }
 import ./heads { Checked, Head }
+import ./model
 import ./tree
 
 pub type Entry = tree.Entry
@@ -57,6 +58,9 @@ Refusal is Shown {
 // wrong with it. A refusal doesn't show that the window has an entry.
 pub fn check_proof(checked: Checked<Head>, window: Window, proof: Proof) -> Verdict fails Refusal
     uses nothing {
+  claim succeeds == is_valid(proof, heads.head_of(checked), window)
+  claim if succeeds { (result is :empty_so_far) == (proof.later is :log_end) }
+
   head = heads.head_of(checked)
   gap_start = if proof.earlier is :neighbor(earlier) { earlier.index + 1 } else { 0 }
   gap_end = if proof.later is :neighbor(later) { later.index } else { head.size }
@@ -79,4 +83,29 @@ fn check_neighbor(head: Head, neighbor: Inclusion) fails Refusal {
     :out_of_order => fail :log_unordered
     :not_included => fail :not_included
   }
+}
+
+// The proofs that the checker accepts. proved.stet shows that none of them hides an entry.
+pub spec fn is_valid(proof: Proof, head: Head, window: Window) -> Bool {
+  match (proof.earlier, proof.later) {
+    (:log_start, :log_end) => head.size == 0
+    (:log_start, :neighbor(later)) => later.index == 0 and follows(later, head, window)
+    (:neighbor(earlier), :log_end) =>
+      earlier.index == head.size - 1 and precedes(earlier, head, window)
+    (:neighbor(earlier), :neighbor(later)) => later.index == earlier.index + 1
+      and precedes(earlier, head, window)
+      and follows(later, head, window)
+  }
+}
+
+pub spec fn precedes(neighbor: Inclusion, head: Head, window: Window) -> Bool {
+  neighbor.entry.time < window.opens and is_authentic(neighbor, head)
+}
+
+pub spec fn follows(neighbor: Inclusion, head: Head, window: Window) -> Bool {
+  neighbor.entry.time > window.closes and is_authentic(neighbor, head)
+}
+
+pub spec fn is_authentic(neighbor: Inclusion, head: Head) -> Bool {
+  model.is_included(neighbor, head.size, head.root) and model.is_in_order(neighbor, head.size)
 }

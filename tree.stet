@@ -5,6 +5,7 @@
 // below it, so that a log can't hide an entry by filing it out of order.
 
 import sha256 { sha256 }
+import ./model
 
 pub data Entry { time: Moment, payload: List<u8> }
 
@@ -15,18 +16,28 @@ pub data Node { earliest: Moment, latest: Moment, hash: [u8; 32] }
 const leaf_tag: u8 = 0
 const pair_tag: u8 = 1
 
-fn time_bytes(time: Moment) -> [u8; 8] { u64.wrap(time.micros()).be_bytes() }
+fn time_bytes(time: Moment) -> [u8; 8] {
+  claim result == model.time_bytes(time)
+
+  u64.wrap(time.micros()).be_bytes()
+}
 
 pub fn node_bytes(node: Node) -> List<u8> {
+  claim result == model.node_bytes(node)
+
   concat([time_bytes(node.earliest), time_bytes(node.latest), node.hash])
 }
 
 pub fn leaf(entry: Entry) -> Node {
+  claim result == model.leaf(entry)
+
   hash = sha256(concat([[leaf_tag], time_bytes(entry.time), entry.payload]))
   Node { earliest: entry.time, latest: entry.time, hash }
 }
 
 pub fn join(left: Node, right: Node) -> Node {
+  claim result == model.join(left, right)
+
   Node {
     earliest: min(left.earliest, right.earliest),
     latest: max(left.latest, right.latest),
@@ -89,6 +100,11 @@ pub type Placement = in_order | out_of_order | not_included
 // Follows the path up a tree that has `size` leaves and this root. The index and the size decide
 // which side each sibling is on, and how many there are, so the path has no say in either.
 pub fn placement(inclusion: Inclusion, size: Size, root: Node?) -> Placement {
+  claim (result is not :not_included) == model.is_included(inclusion, size, root)
+  claim if result is not :not_included {
+    (result is :in_order) == model.is_in_order(inclusion, size)
+  }
+
   if inclusion.index >= size { return :not_included }
 
   time = inclusion.entry.time
@@ -98,6 +114,13 @@ pub fn placement(inclusion: Inclusion, size: Size, root: Node?) -> Placement {
   var used = 0
   var is_in_order = true
   while width > 1 {
+    invariant 0 <= at < width and 0 <= used <= inclusion.path.size
+    invariant model.climb(node, at, width, inclusion.path[used..])
+      == model.climb(model.leaf(inclusion.entry), inclusion.index, size, inclusion.path)
+    invariant model.is_in_order(inclusion, size)
+      == (is_in_order and model.is_divided_at(time, at, width, inclusion.path[used..]))
+    decreases width
+
     if sibling_index(at) < width {
       sibling = inclusion.path.get(used) else return :not_included
       used += 1
