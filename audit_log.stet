@@ -4,10 +4,13 @@ pub module
 
 import ./absence { Entry, Inclusion, Proof, Window }
 import ./heads { Head }
+import ./model
 import ./tree { Tree }
 
 pub type AuditLog { pub readonly entries: List<Entry>, tree: Tree }
   claim every i in 1..@entries.size { @entries[i - 1].time <= @entries[i].time }
+  claim @tree.leaves().size == @entries.size
+    and every i, entry in @entries { @tree.leaves()[i] == model.leaf(entry) }
 
 pub fn AuditLog.new() -> AuditLog uses nothing {
   claim result.entries.is_empty()
@@ -49,6 +52,9 @@ NotEmpty is Shown {
 
 // Builds a proof against the head that `head` returns now.
 pub fn AuditLog.prove_empty(self, window: Window) -> Proof fails NotEmpty uses nothing {
+  claim fails == @entries.any(entry => window.opens <= entry.time <= window.closes)
+  claim if succeeds { absence.is_valid(result, @head(), window) }
+
   gap = @entries.partition_point(entry => entry.time < window.opens)
   if @entries.get(gap) is some(next) and next.time <= window.closes { fail NotEmpty { index: gap } }
 
@@ -59,5 +65,9 @@ pub fn AuditLog.prove_empty(self, window: Window) -> Proof fails NotEmpty uses n
 }
 
 fn AuditLog.inclusion(self, index: Size) -> Inclusion {
+  require index < @entries.size
+  claim result.index == index and result.entry == @entries[index]
+  claim absence.is_authentic(result, @head())
+
   Inclusion { index, entry: @entries[index], path: @tree.path(index) }
 }

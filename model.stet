@@ -81,3 +81,44 @@ pub spec fn is_included(inclusion: Inclusion, size: Int, root: Node?) -> Bool {
 pub spec fn is_in_order(inclusion: Inclusion, size: Int) -> Bool {
   is_divided_at(inclusion.entry.time, inclusion.index, size, inclusion.path)
 }
+
+// The node at `index` of the level above this one.
+pub spec fn parent(level: [Node], index: Int) -> Node {
+  require 0 <= 2 * index < level.size
+
+  if 2 * index + 1 < level.size {
+    join(level[2 * index], level[2 * index + 1])
+  } else {
+    level[2 * index]
+  }
+}
+
+pub spec fn pairs_up(level: [Node], above: [Node]) -> Bool {
+  level.size > 1
+    and above.size == (level.size + 1) / 2
+    and every i in 0..above.size { above[i] == parent(level, i) }
+}
+
+// Each level pairs up the one below it, until just the root is left.
+pub spec fn is_tree(levels: [List<Node>]) -> Bool {
+  levels.size > 0
+    and levels[levels.size - 1].size <= 1
+    and every height in 1..levels.size { pairs_up(levels[height - 1], levels[height]) }
+}
+
+// The siblings on the way up from the node at this height and index.
+pub spec fn path_from(levels: [List<Node>], height: Int, index: Int) -> [Node] {
+  require 0 <= height, 0 <= index
+  decreases levels.size - height
+
+  if height >= levels.size { return [] }
+  sibling = if index % 2 == 0 { index + 1 } else { index - 1 }
+  rest = path_from(levels, height + 1, index / 2)
+  if sibling < levels[height].size { [levels[height][sibling]] + rest } else { rest }
+}
+
+// No node reaches past the start of the next.
+pub spec fn is_sorted(level: [Node]) -> Bool {
+  (every node in level { node.earliest <= node.latest })
+    and every i in 1..level.size { level[i - 1].latest <= level[i].earliest }
+}

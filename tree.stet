@@ -6,6 +6,7 @@
 
 import sha256 { sha256 }
 import ./model
+import ./tree_lemmas
 
 pub data Entry { time: Moment, payload: List<u8> }
 
@@ -48,16 +49,42 @@ pub fn join(left: Node, right: Node) -> Node {
 // Keeps every node, so that reading the root or a path needs no hashing. The first level has the
 // leaves, and the last has the root, if there is one.
 pub type Tree { levels: List<List<Node>> }
+  claim model.is_tree(@levels)
 
-pub fn Tree.new() -> Tree { Tree { levels: [[]] } }
+pub spec fn Tree.leaves(self) -> [Node] { @levels[0] }
 
-pub fn Tree.root(self) -> Node? { try @levels[@levels.size - 1].first() }
+pub fn Tree.new() -> Tree {
+  claim result.leaves().size == 0
+
+  Tree { levels: [[]] }
+}
+
+pub fn Tree.root(self) -> Node? {
+  claim (result is none) == (@leaves().size == 0)
+
+  try @levels[@levels.size - 1].first()
+}
 
 // Adds a leaf, which changes only the last node of each level.
 pub fn Tree.push(edit self, node: Node) {
+  claim @leaves() == (old self).leaves() + [node]
+
+  spec before = @levels
   @levels[0].push(node)
   var height = 0
   while @levels[height].size > 1 {
+    invariant 0 <= height < @levels.size and @levels.size == max(before.size, height + 1)
+    invariant @levels[0] == before[0] + [node]
+    invariant every h in 1..height + 1 { model.pairs_up(@levels[h - 1], @levels[h]) }
+    invariant every h in height + 1..@levels.size { @levels[h] == before[h] }
+    invariant if height < before.size {
+      differs_only_in_last(before[height], @levels[height])
+    } else {
+      @levels[height].size == 1
+    }
+
+    decreases @levels[height].size
+
     last = (@levels[height].size - 1) / 2
     updated = parent(@levels[height], last)
     height += 1
@@ -67,8 +94,17 @@ pub fn Tree.push(edit self, node: Node) {
   }
 }
 
+// The level's last node was replaced, or one was added.
+spec fn differs_only_in_last(before: [Node], after: [Node]) -> Bool {
+  max(before.size, 1) <= after.size <= before.size + 1
+    and every i in 0..after.size - 1 { after[i] == before[i] }
+}
+
 // Returns the node at this index of the next level up.
 fn parent(level: [Node], index: Int) -> Node {
+  require 0 <= index < (level.size + 1) / 2
+  claim result == model.parent(level, index)
+
   left = level[2 * index]
   if level.get(2 * index + 1) is some(right) { join(left, right) } else { left }
 }
@@ -76,9 +112,23 @@ fn parent(level: [Node], index: Int) -> Node {
 // Returns the siblings on the way up from the leaf at this index, lowest first.
 pub fn Tree.path(self, index: Int) -> List<Node> {
   require 0 <= index < @levels[0].size
+  claim model.climb(@leaves()[index], index, @leaves().size, result) == @root()
+  claim if model.is_sorted(@leaves()) {
+    model.is_divided_at(@leaves()[index].earliest, index, @leaves().size, result)
+  }
+
+  proof {
+    tree_lemmas.path_reaches_root(@levels, 0, index)
+    if model.is_sorted(@leaves()) {
+      tree_lemmas.path_is_in_order(@levels, 0, index, @leaves()[index].earliest)
+    }
+  }
 
   var path = List<Node>(), at = index
-  for level in @levels {
+  for height, level in @levels {
+    invariant 0 <= at
+    invariant path + model.path_from(@levels, height, at) == model.path_from(@levels, 0, index)
+
     if level.get(sibling_index(at)) is some(sibling) { path.push(sibling) }
     at /= 2
   }
