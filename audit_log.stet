@@ -64,7 +64,7 @@ pub fn AuditLog.prove_empty(self, window: Window) -> Proof fails NotEmpty uses n
   }
 }
 
-fn AuditLog.inclusion(self, index: Size) -> Inclusion {
+internal fn AuditLog.inclusion(self, index: Size) -> Inclusion {
   require index < @entries.size
   claim result.index == index and result.entry == @entries[index]
   claim absence.is_authentic(result, @head())

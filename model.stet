@@ -122,3 +122,30 @@ pub spec fn is_sorted(level: [Node]) -> Bool {
   (every node in level { node.earliest <= node.latest })
     and every i in 1..level.size { level[i - 1].latest <= level[i].earliest }
 }
+
+// All that `climb` hashes.
+pub spec fn climb_inputs(node: Node, index: Int, width: Int, path: [Node]) -> [List<u8>] {
+  decreases width
+
+  if width <= 1 or path.size == 0 { return [] }
+  if index % 2 == 0 and index + 1 == width {
+    return climb_inputs(node, index / 2, (width + 1) / 2, path)
+  }
+
+  (left, right) = if index % 2 == 0 { (node, path[0]) } else { (path[0], node) }
+  [pair_input(left, right)] + climb_inputs(join(left, right), index / 2, (width + 1) / 2, path[1..])
+}
+
+// All that's hashed on the way from this entry to the root.
+pub spec fn inputs(inclusion: Inclusion, size: Int) -> [List<u8>] {
+  [leaf_input(inclusion.entry)]
+    + climb_inputs(leaf(inclusion.entry), inclusion.index, size, inclusion.path)
+}
+
+// Two different inputs, one from each list, have the same SHA-256. Collisions exist, so no claim
+// may assume otherwise. The laws say that whoever cheats has one in hand.
+pub spec fn collide(ours: [List<u8>], theirs: [List<u8>]) -> Bool {
+  any a in ours {
+    any b in theirs { a != b and sha256_of(a) == sha256_of(b) }
+  }
+}

@@ -1,8 +1,10 @@
 // Laws that span the log and the auditor. This file is only here for its proofs.
 
-import ./absence { Window }
+import ./absence { Inclusion, Proof, Window }
 import ./audit_log { AuditLog }
+import ./binding_lemmas { inclusions_agree }
 import ./heads { Checked, Head }
+import ./model
 
 // The builder makes a proof for every empty window, and the checker accepts it.
 pub fn empty_window_is_accepted(log: AuditLog, checked: Checked<Head>, window: Window) {
@@ -11,4 +13,77 @@ pub fn empty_window_is_accepted(log: AuditLog, checked: Checked<Head>, window: W
     == log.entries.all(entry => entry.time < window.opens or entry.time > window.closes)
 
   _ = absence.check_proof(checked, window, log.prove_empty(window))
+}
+
+// No window that contains an entry gets an accepted proof. This holds for any head at all, even one
+// that a dishonest log made over unsorted entries.
+pub proof fn no_entry_is_hidden(
+  checked: Checked<Head>,
+  window: Window,
+  proof: Proof,
+  hidden: Inclusion,
+) {
+  spec head = heads.head_of(checked)
+
+  require model.is_included(hidden, head.size, head.root)
+  require window.opens <= hidden.entry.time <= window.closes
+
+  claim if absence.check_proof(checked, window, proof) returns _ {
+    has_collision(proof, hidden, head.size)
+  }
+
+  if absence.is_valid(proof, head, window) and not has_collision(proof, hidden, head.size) {
+    if proof.earlier is :neighbor(earlier) {
+      inclusions_agree(earlier, hidden, head.size, head.root)
+    }
+
+    if proof.later is :neighbor(later) { inclusions_agree(later, hidden, head.size, head.root) }
+  }
+}
+
+// The same, for each entry of an AuditLog.
+pub proof fn no_logged_entry_is_hidden(
+  log: AuditLog,
+  checked: Checked<Head>,
+  window: Window,
+  proof: Proof,
+  index: Size,
+) {
+  require heads.head_of(checked) == log.head()
+  require index < log.entries.size, window.opens <= log.entries[index].time <= window.closes
+  claim if absence.check_proof(checked, window, proof) returns _
+      and log.inclusion(index) returns hidden {
+    has_collision(proof, hidden, log.entries.size)
+  }
+
+  if log.inclusion(index) returns hidden { no_entry_is_hidden(checked, window, proof, hidden) }
+}
+
+// A neighbor that's accepted is the entry that the log has at that index.
+pub proof fn neighbor_is_genuine(log: AuditLog, neighbor: Inclusion) {
+  spec size = log.entries.size
+
+  require absence.is_authentic(neighbor, log.head())
+
+  claim if log.inclusion(neighbor.index) returns real {
+    neighbor.entry == log.entries[neighbor.index] or collides(neighbor, real, size)
+  }
+
+  if log.inclusion(neighbor.index) returns real and not collides(neighbor, real, size) {
+    inclusions_agree(neighbor, real, size, log.head().root)
+  }
+}
+
+// A signature of one head can't serve for another.
+pub proof fn heads_are_signed_apart(a: Head, b: Head) {
+  claim if a.bytes_to_sign() == b.bytes_to_sign() { a == b }
+}
+
+spec fn has_collision(proof: Proof, other: Inclusion, size: Int) -> Bool {
+  (proof.earlier is :neighbor(earlier) and collides(earlier, other, size))
+    or (proof.later is :neighbor(later) and collides(later, other, size))
+}
+
+spec fn collides(a: Inclusion, b: Inclusion, size: Int) -> Bool {
+  model.collide(model.inputs(a, size), model.inputs(b, size))
 }

@@ -1,0 +1,95 @@
+// Why one root can't stand for two stories, short of a collision.
+
+import ./model { climb, climb_inputs, collide, inputs, is_divided_at, is_included, is_in_order }
+import ./tree { Entry, Inclusion, Node }
+
+// An entry that's in order is the only one at its index, and divides the others by time.
+pub proof fn inclusions_agree(ours: Inclusion, theirs: Inclusion, size: Int, root: Node?) {
+  require is_included(ours, size, root), is_included(theirs, size, root), is_in_order(ours, size)
+  require not collide(inputs(ours, size), inputs(theirs, size))
+  claim if theirs.index == ours.index { theirs.entry == ours.entry }
+  claim if theirs.index < ours.index { theirs.entry.time <= ours.entry.time }
+  claim if theirs.index > ours.index { theirs.entry.time >= ours.entry.time }
+
+  a = model.leaf(ours.entry)
+  b = model.leaf(theirs.entry)
+  split_inputs(
+    [model.leaf_input(ours.entry)],
+    climb_inputs(a, ours.index, size, ours.path),
+    [model.leaf_input(theirs.entry)],
+    climb_inputs(b, theirs.index, size, theirs.path),
+  )
+  climbs_agree(a, ours.index, ours.path, b, theirs.index, theirs.path, size, ours.entry.time)
+}
+
+// The two climbs meet in some node. Its hash fixes both of its children, so each climb's node there
+// is the other's sibling, and a node's span covers all that's below it.
+proof fn climbs_agree(
+  a: Node,
+  i: Int,
+  a_path: [Node],
+  b: Node,
+  j: Int,
+  b_path: [Node],
+  width: Int,
+  time: Moment,
+) {
+  require 0 <= i < width, 0 <= j < width, is_divided_at(time, i, width, a_path)
+  require climb(a, i, width, a_path) is not none
+  require climb(a, i, width, a_path) == climb(b, j, width, b_path)
+  require not collide(climb_inputs(a, i, width, a_path), climb_inputs(b, j, width, b_path))
+  decreases width
+  claim if j == i { b == a }
+  claim if j < i { b.latest <= time }
+  claim if j > i { b.earliest >= time }
+
+  if width <= 1 { return }
+  ours = step(a, i, width, a_path)
+  theirs = step(b, j, width, b_path)
+  half = (width + 1) / 2
+  split_inputs(
+    ours.hashed,
+    climb_inputs(ours.node, i / 2, half, ours.path),
+    theirs.hashed,
+    climb_inputs(theirs.node, j / 2, half, theirs.path),
+  )
+  climbs_agree(ours.node, i / 2, ours.path, theirs.node, j / 2, theirs.path, half, time)
+  if i / 2 == j / 2 and not (i % 2 == 0 and i + 1 == width) {
+    (a_left, a_right) = if i % 2 == 0 { (a, a_path[0]) } else { (a_path[0], a) }
+    (b_left, b_right) = if j % 2 == 0 { (b, b_path[0]) } else { (b_path[0], b) }
+    prove model.pair_input(a_left, a_right) == model.pair_input(b_left, b_right)
+    pair_input_is_unique(a_left, a_right, b_left, b_right)
+  }
+}
+
+// Where a climb is after one level, and what it hashed to get there.
+spec data Step { node: Node, path: List<Node>, hashed: List<List<u8>> }
+
+spec fn step(node: Node, index: Int, width: Int, path: [Node]) -> Step {
+  if (index % 2 == 0 and index + 1 == width) or path.size == 0 {
+    return Step { node, path, hashed: [] }
+  }
+
+  (left, right) = if index % 2 == 0 { (node, path[0]) } else { (path[0], node) }
+  Step { node: model.join(left, right), path: path[1..], hashed: [model.pair_input(left, right)] }
+}
+
+proof fn split_inputs(a: [List<u8>], a_rest: [List<u8>], b: [List<u8>], b_rest: [List<u8>]) {
+  require not collide(a + a_rest, b + b_rest)
+  claim not collide(a, b) and not collide(a_rest, b_rest)
+}
+
+proof fn pair_input_is_unique(a_left: Node, a_right: Node, b_left: Node, b_right: Node) {
+  require model.pair_input(a_left, a_right) == model.pair_input(b_left, b_right)
+  claim a_left == b_left and a_right == b_right
+
+  prove model.pair_input(a_left, a_right)[1..49] == model.node_bytes(a_left)
+  prove model.pair_input(b_left, b_right)[1..49] == model.node_bytes(b_left)
+
+  node_bytes_are_unique(a_left, b_left)
+  node_bytes_are_unique(a_right, b_right)
+}
+
+pub proof fn node_bytes_are_unique(a: Node, b: Node) {
+  claim if model.node_bytes(a) == model.node_bytes(b) { a == b }
+}
