@@ -5,6 +5,8 @@
 
 pub module
 
+must only panic explicitly
+
 import json { Json }
 import ./heads { Checked, Head }
 import ./model
@@ -58,6 +60,8 @@ Refusal is Shown {
 // wrong with it. A refusal doesn't show that the window has an entry.
 pub fn check_proof(checked: Checked<Head>, window: Window, proof: Proof) -> Verdict fails Refusal
     uses nothing {
+  claim never panics
+  claim terminates
   claim succeeds == is_valid(proof, heads.head_of(checked), window)
   claim if succeeds { (result is :empty_so_far) == (proof.later is :log_end) }
 

@@ -2,6 +2,8 @@
 
 pub module
 
+must only panic explicitly
+
 import ./absence { Entry, Inclusion, Proof, Window }
 import ./heads { Head }
 import ./model

@@ -3,6 +3,8 @@
 
 pub module
 
+must only panic explicitly
+
 import json { Json }
 import verify
 import ./tree
