@@ -8,7 +8,8 @@
 - **What does a window past the last entry prove?** The log can still append into it, and a server
   can show an old head. The spec wants such a proof accepted, so it is, with the verdict
   `:empty_so_far` in place of `:empty`. Getting a recent head is left to the auditor.
-- **Which signature?** The spec names none. We use Ed25519, so that an auditor can't sign.
+- **Which signature?** The spec names none. We use RSA with SHA-256, as RFC 6962 allows. A
+  shared secret wouldn't do, since an auditor could then sign heads.
 
 ## Rules that must always hold
 1. No window that contains an entry gets an accepted proof against that head.

@@ -6,7 +6,7 @@ pub module
 must only panic explicitly
 
 import json { Json }
-import verify
+import ./rsa
 import ./tree
 
 pub type Node = tree.Node
@@ -14,7 +14,7 @@ pub type Node = tree.Node
 // Commits to a log's first `size` entries. An empty log has no root.
 pub data Head { size: Size, root: Node? } where (size == 0) == (root is none)
 
-// The signature is Ed25519's, over `head.bytes_to_sign()`.
+// The signature is RSA's with SHA-256 (`:rsa_sha256`), over `head.bytes_to_sign()`.
 pub data SignedHead { head: Head, signature: List<u8> }
 pub SignedHead is Json
 
@@ -27,17 +27,8 @@ pub fn Head.bytes_to_sign(self) -> List<u8> uses nothing {
   message
 }
 
-// A log's Ed25519 public key. A head doesn't name its log, so each log needs a key of its own.
-pub type PublicKey { pub readonly bytes: List<u8> }
-
-// What comes before the key in an Ed25519 SubjectPublicKeyInfo (RFC 8410).
-const der_prefix: [u8] = [0x30, 0x2a, 0x30, 0x05, 0x06, 0x03, 0x2b, 0x65, 0x70, 0x03, 0x21, 0x00]
-
-// Takes the key's 32 bytes, either bare or in the DER that `Keys.public_parts` returns.
-pub fn PublicKey.from_bytes(encoded: [u8]) -> PublicKey? uses nothing {
-  bytes = if encoded.size == 32 { encoded } else { try encoded.strip_prefix(der_prefix) }
-  if bytes.size == 32 { PublicKey { bytes } } else { none }
-}
+// A head doesn't name its log, so each log needs a key of its own.
+pub type PublicKey = rsa.PublicKey
 
 // Marks a head that proofs may be checked against.
 pub sealed Checked
@@ -50,12 +41,10 @@ BadSignature is Shown {
 
 pub fn check_signature(signed: SignedHead, key: PublicKey) -> Checked<Head> fails BadSignature
     uses nothing {
-  claim succeeds == verify.ed25519(key.bytes, signed.head.bytes_to_sign(), signed.signature)
+  claim succeeds == rsa.is_signed(key, signed.head.bytes_to_sign(), signed.signature)
   claim if succeeds { head_of(result) == signed.head }
 
-  if not verify.ed25519(key.bytes, signed.head.bytes_to_sign(), signed.signature) {
-    fail BadSignature {}
-  }
+  if not rsa.is_signed(key, signed.head.bytes_to_sign(), signed.signature) { fail BadSignature {} }
 
   Checked(signed.head)
 }

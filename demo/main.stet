@@ -1,5 +1,5 @@
 // Plays both sides of an audit of a door's log, which talk to each other only in JSON.
-// LOG_KEY holds the log's Ed25519 private key, in PEM.
+// LOG_KEY holds the log's RSA private key, in PEM.
 import absence { Entry, Proof, Window }
 import json
 import keys { Key, Keys }
@@ -10,7 +10,9 @@ import absence/heads { Head, PublicKey, SignedHead }
 data BadKey {}
 
 BadKey is Shown {
-  fn text(self) -> Text { "set LOG_KEY to an Ed25519 private key, in PEM" }
+  fn text(self) -> Text {
+    "set LOG_KEY to an RSA private key of at least 2,048 bits, in PEM"
+  }
 }
 
 fn at(clock: Str) -> Moment {
@@ -19,7 +21,7 @@ fn at(clock: Str) -> Moment {
 
 // The log's side. The package never sees the private key.
 fn sign(head: Head, key: Key) -> SignedHead {
-  :ok(signature) = Keys.sign_with(key, :ed25519, head.bytes_to_sign()) else fail BadKey {}
+  :ok(signature) = Keys.sign_with(key, :rsa_sha256, head.bytes_to_sign()) else fail BadKey {}
   SignedHead { head, signature }
 }
 
@@ -41,7 +43,7 @@ fn audit(key: PublicKey, window: Window, head_json: Str, proof_json: Str) -> Tex
 fn main() {
   private_key = Keys.get_private_key("LOG_KEY") else fail BadKey {}
   :ok(der, _) = Keys.public_parts(private_key) else fail BadKey {}
-  public_key = PublicKey.from_bytes(der) else fail BadKey {}
+  public_key = PublicKey.from_der(der) else fail BadKey {}
 
   var log = AuditLog.new()
   for (clock, event) in [("09:00", "unlocked"), ("12:30", "opened"), ("17:00", "locked")] {

@@ -54,7 +54,7 @@ refused 'not-yours: .*can create'
 program '{
     var other = heads.check_signature(
       heads.SignedHead { head, signature: [] },
-      heads.PublicKey.from_bytes([0; 32]) else return,
+      heads.PublicKey.from_der([]) else return,
     )
     edit inside = reveal other
     inside = head

@@ -5,7 +5,7 @@ set -e
 work=$(mktemp -d)
 trap 'rm -rf "$work"' EXIT
 stet build demo/main.stet -o "$work/demo"
-LOG_KEY=$(openssl genpkey -algorithm ed25519) "$work/demo" > "$work/output"
+LOG_KEY=$(openssl genpkey -quiet -algorithm rsa) "$work/demo" > "$work/output"
 
 diff - "$work/output" <<END
 06:00 to 08:00: nothing was recorded
