@@ -19,3 +19,10 @@
 4. The builder makes a proof for every truly empty window, and that proof is accepted.
 5. Without the marked call, a head whose signature fails is refused.
 6. The log only grows at its end, and stays in timestamp order.
+
+## Other rules
+- Entries may share a stamp, and keep the order that they were appended in.
+- A window may be a single moment. One that closes before it opens is refused.
+- An empty log proves any window `:empty_so_far`, by two boundary markers.
+- If a neighbor's path shows that the head covers entries out of order, the proof is refused with
+  `:log_unordered`, even if the window is empty.
