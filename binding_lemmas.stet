@@ -1,7 +1,7 @@
 // Why one root can't stand for two stories, short of a collision.
 
 import ./model { climb, climb_inputs, collide, inputs, is_divided_at, is_included, is_in_order }
-import ./tree { Entry, Inclusion, Node }
+import ./tree { Inclusion, Node }
 
 // An entry that's in order is the only one at its index, and divides the others by time.
 pub proof fn inclusions_agree(ours: Inclusion, theirs: Inclusion, size: Int, root: Node?) {
@@ -13,12 +13,6 @@ pub proof fn inclusions_agree(ours: Inclusion, theirs: Inclusion, size: Int, roo
 
   a = model.leaf(ours.entry)
   b = model.leaf(theirs.entry)
-  split_inputs(
-    [model.leaf_input(ours.entry)],
-    climb_inputs(a, ours.index, size, ours.path),
-    [model.leaf_input(theirs.entry)],
-    climb_inputs(b, theirs.index, size, theirs.path),
-  )
   climbs_agree(a, ours.index, ours.path, b, theirs.index, theirs.path, size, ours.entry.time)
 }
 
@@ -47,12 +41,6 @@ proof fn climbs_agree(
   ours = step(a, i, width, a_path)
   theirs = step(b, j, width, b_path)
   half = (width + 1) / 2
-  split_inputs(
-    ours.hashed,
-    climb_inputs(ours.node, i / 2, half, ours.path),
-    theirs.hashed,
-    climb_inputs(theirs.node, j / 2, half, theirs.path),
-  )
   climbs_agree(ours.node, i / 2, ours.path, theirs.node, j / 2, theirs.path, half, time)
   if i / 2 == j / 2 and not (i % 2 == 0 and i + 1 == width) {
     (a_left, a_right) = if i % 2 == 0 { (a, a_path[0]) } else { (a_path[0], a) }
@@ -62,21 +50,14 @@ proof fn climbs_agree(
   }
 }
 
-// Where a climb is after one level, and what it hashed to get there.
-spec data Step { node: Node, path: List<Node>, hashed: List<List<u8>> }
+// Where a climb is after one level.
+spec data Step { node: Node, path: List<Node> }
 
 spec fn step(node: Node, index: Int, width: Int, path: [Node]) -> Step {
-  if (index % 2 == 0 and index + 1 == width) or path.size == 0 {
-    return Step { node, path, hashed: [] }
-  }
+  if (index % 2 == 0 and index + 1 == width) or path.size == 0 { return Step { node, path } }
 
   (left, right) = if index % 2 == 0 { (node, path[0]) } else { (path[0], node) }
-  Step { node: model.join(left, right), path: path[1..], hashed: [model.pair_input(left, right)] }
-}
-
-proof fn split_inputs(a: [List<u8>], a_rest: [List<u8>], b: [List<u8>], b_rest: [List<u8>]) {
-  require not collide(a + a_rest, b + b_rest)
-  claim not collide(a, b) and not collide(a_rest, b_rest)
+  Step { node: model.join(left, right), path: path[1..] }
 }
 
 proof fn pair_input_is_unique(a_left: Node, a_right: Node, b_left: Node, b_right: Node) {
@@ -85,11 +66,4 @@ proof fn pair_input_is_unique(a_left: Node, a_right: Node, b_left: Node, b_right
 
   prove model.pair_input(a_left, a_right)[1..49] == model.node_bytes(a_left)
   prove model.pair_input(b_left, b_right)[1..49] == model.node_bytes(b_left)
-
-  node_bytes_are_unique(a_left, b_left)
-  node_bytes_are_unique(a_right, b_right)
-}
-
-pub proof fn node_bytes_are_unique(a: Node, b: Node) {
-  claim if model.node_bytes(a) == model.node_bytes(b) { a == b }
 }

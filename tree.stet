@@ -74,7 +74,6 @@ pub fn Tree.push(edit self, node: Node) {
   var height = 0
   while @levels[height].size > 1 {
     invariant 0 <= height < @levels.size and @levels.size == max(before.size, height + 1)
-    invariant @levels[0] == before[0] + [node]
     invariant every h in 1..height + 1 { model.pairs_up(@levels[h - 1], @levels[h]) }
     invariant every h in height + 1..@levels.size { @levels[h] == before[h] }
     invariant if height < before.size {
@@ -126,7 +125,6 @@ pub fn Tree.path(self, index: Int) -> List<Node> {
 
   var path = List<Node>(), at = index
   for height, level in @levels {
-    invariant 0 <= at
     invariant path + model.path_from(@levels, height, at) == model.path_from(@levels, 0, index)
 
     if level.get(sibling_index(at)) is some(sibling) { path.push(sibling) }

@@ -10,10 +10,7 @@ pub proof fn path_reaches_root(levels: [List<Node>], height: Int, index: Int) {
   claim climb(levels[height][index], index, levels[height].size, path_from(levels, height, index))
     == levels[levels.size - 1][0]
 
-  if height + 1 < levels.size {
-    prove pairs_up(levels[height], levels[height + 1])
-    path_reaches_root(levels, height + 1, index / 2)
-  }
+  if height + 1 < levels.size { path_reaches_root(levels, height + 1, index / 2) }
 }
 
 pub proof fn path_is_in_order(levels: [List<Node>], height: Int, index: Int, time: Moment) {
@@ -23,13 +20,5 @@ pub proof fn path_is_in_order(levels: [List<Node>], height: Int, index: Int, tim
   decreases levels.size - height
   claim is_divided_at(time, index, levels[height].size, path_from(levels, height, index))
 
-  if height + 1 < levels.size {
-    pairing_keeps_order(levels[height], levels[height + 1])
-    path_is_in_order(levels, height + 1, index / 2, time)
-  }
-}
-
-proof fn pairing_keeps_order(level: [Node], above: [Node]) {
-  require pairs_up(level, above), is_sorted(level)
-  claim is_sorted(above)
+  if height + 1 < levels.size { path_is_in_order(levels, height + 1, index / 2, time) }
 }
