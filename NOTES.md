@@ -26,3 +26,5 @@
 - An empty log proves any window `:empty_so_far`, by two boundary markers.
 - If a neighbor's path shows that the head covers entries out of order, the proof is refused with
   `:log_unordered`, even if the window is empty.
+- A key is refused if its modulus is even, if its exponent is even, 1 or not less than the modulus,
+  or if its DER makes either one negative.

@@ -25,7 +25,7 @@ const sha256_header: [u8] = [
 pub type PublicKey { modulus: Nat, exponent: Nat } where modulus.bit_length() >= min_modulus_bits
 
 // Reads a SubjectPublicKeyInfo, as `Keys.public_parts` returns it. Returns none unless it's an RSA
-// key of at least 2,048 bits.
+// key (RFC 8017, section 3.1) of at least 2,048 bits. It doesn't try to factor the modulus.
 pub fn PublicKey.from_der(der: [u8]) -> PublicKey? uses nothing {
   info = try only_element(der, sequence_tag)
   (algorithm, after_algorithm) = try element(info, sequence_tag)
@@ -33,13 +33,22 @@ pub fn PublicKey.from_der(der: [u8]) -> PublicKey? uses nothing {
   bits = try only_element(after_algorithm, bit_string_tag)
   numbers = try only_element(try bits.strip_prefix([0]), sequence_tag)
   (modulus_bytes, after_modulus) = try element(numbers, integer_tag)
-  modulus = Nat.from_bytes(modulus_bytes)
-  exponent = Nat.from_bytes(try only_element(after_modulus, integer_tag))
+  modulus = try natural(modulus_bytes)
+  exponent = try natural(try only_element(after_modulus, integer_tag))
+
+  // An even modulus gives away a factor, and anyone can sign for a power of two.
+  if not modulus.is_odd() or modulus.bit_length() < min_modulus_bits { return none }
 
   // With an exponent of 1, a padded message would be its own signature.
   if not exponent.is_odd() or exponent.bit_length() < 2 { return none }
-  if modulus.bit_length() < min_modulus_bits { return none }
+  if exponent.compare(modulus) >= 0 { return none }
   PublicKey { modulus, exponent }
+}
+
+// Reads the contents of a DER INTEGER, unless its top bit makes it negative.
+fn natural(contents: [u8]) -> Nat? {
+  if (try contents.first()) >= 0x80 { return none }
+  Nat.from_bytes(contents)
 }
 
 // Returns the contents of the DER element that the input starts with, and what follows it.

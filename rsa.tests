@@ -26,3 +26,49 @@ test "a key that would accept anything is refused, as is an even exponent" {
   der[der.size - 1] = each(0, 1, 2, 4)
   expect PublicKey.from_der(der) is none
 }
+
+// Writes a DER element, with its length in the fewest bytes.
+fn tagged(tag: u8, contents: [u8]) -> List<u8> {
+  if contents.size < 0x80 { return concat([[tag, u8(contents.size)], contents]) }
+  length = Nat.from_u64(u64(contents.size)).bytes()
+  concat([[tag, u8(0x80 + length.size)], length, contents])
+}
+
+// Takes the contents of the key's two INTEGERs, so that a test can write them wrongly.
+fn key_der(modulus: [u8], exponent: [u8]) -> List<u8> {
+  numbers = tagged(0x30, tagged(0x02, modulus) + tagged(0x02, exponent))
+  tagged(0x30, tagged(0x30, rsa_algorithm) + tagged(0x03, [0] + numbers))
+}
+
+fn integer(number: Nat) -> List<u8> { number.to_integer().signed_bytes() }
+
+fn power_of_two(bits: Size, plus: Int) -> Nat {
+  Nat.from_u64(1).shl(bits).to_integer().add_int(plus).magnitude
+}
+
+test "these tests write a key as another implementation does" {
+  text = each(vectors.log_key, vectors.other_key)
+  key = key_of(text)
+  expect key_der(integer(key.modulus), integer(key.exponent)) == decoded(text)
+}
+
+test "the modulus has to be odd, and of at least 2,048 bits" {
+  expect PublicKey.from_der(key_der(integer(power_of_two(2047, 1)), [3])) is not none
+  expect PublicKey.from_der(key_der(integer(power_of_two(2047, each(-1, 0, 2))), [3])) is none
+}
+
+test "the exponent has to be less than the modulus" {
+  modulus = integer(power_of_two(2047, 3))
+  expect PublicKey.from_der(key_der(modulus, integer(power_of_two(2047, 1)))) is not none
+  exponent = each(power_of_two(2047, 3), power_of_two(2047, 5), power_of_two(4000, 1))
+  expect PublicKey.from_der(key_der(modulus, integer(exponent))) is none
+}
+
+test "a negative or empty number is refused" {
+  modulus = power_of_two(2047, 1).bytes()
+  expect PublicKey.from_der(key_der([0] + modulus, [0, 0x81]))?.exponent == Nat.from_u64(0x81)
+  expect PublicKey.from_der(key_der(modulus, [0, 0x81])) is none
+  expect PublicKey.from_der(key_der([0] + modulus, [0x81])) is none
+  expect PublicKey.from_der(key_der([], [3])) is none
+  expect PublicKey.from_der(key_der([0] + modulus, [])) is none
+}
