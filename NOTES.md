@@ -28,3 +28,5 @@
   `:log_unordered`, even if the window is empty.
 - A key is refused if its modulus is even, if its exponent is even, 1 or not less than the modulus,
   or if its DER makes either one negative.
+- A key's lengths and numbers may have more leading zeros than DER allows, with a length in at most
+  seven bytes. An indefinite length is refused.

@@ -72,3 +72,43 @@ test "a negative or empty number is refused" {
   expect PublicKey.from_der(key_der([], [3])) is none
   expect PublicKey.from_der(key_der([0] + modulus, [])) is none
 }
+
+test "a key is refused if any byte of its tags, lengths or algorithm is changed" {
+  good = decoded(vectors.log_key)
+
+  // Bytes 32 to 288 are the modulus, and those from 291 on are the exponent.
+  for at in 0..291 {
+    if at is 32..=288 { continue }
+    var der = copy good
+    for byte in 0..256 {
+      der[at] = u8(byte)
+      expect (PublicKey.from_der(der) is none) == (der != good)
+    }
+  }
+}
+
+test "nothing may follow the last part of any element" {
+  (modulus, exponent) = (tagged(0x02, integer(power_of_two(2047, 1))), tagged(0x02, [3]))
+  var extra = List.filled(4, List<u8>())
+  spoiled = each(0..=4)
+  if spoiled < 4 { extra[spoiled] = tagged(0x05, []) }
+  numbers = tagged(0x30, concat([modulus, exponent, extra[0]]))
+  bits = tagged(0x03, concat([[0], numbers, extra[1]]))
+  der = tagged(0x30, concat([tagged(0x30, rsa_algorithm + extra[2]), bits, extra[3]]))
+  expect (PublicKey.from_der(der) is none) == (spoiled < 4)
+}
+
+test "an element is read back at each size where its length grows" {
+  contents = List.filled(each(0, 1, 127, 128, 255, 256, 65535, 65536), u8(7))
+  expect element(tagged(0x02, contents) + [9], 0x02) is some((found, rest))
+    and found == contents
+    and rest == [9]
+}
+
+// 0x80 means that an end marker follows the contents, and not that there are none.
+expect element([0x30, 0x80, 0, 0], 0x30) is none
+
+// A length may take up to seven bytes, even if it needs fewer.
+expect element([0x02, 0x87, 0, 0, 0, 0, 0, 0, 1, 5], 0x02) is some((found, _)) and found == [5]
+expect element([0x02, 0x88, 0, 0, 0, 0, 0, 0, 0, 1, 5], 0x02) is none
+expect element([0x02, 0x87, 0xff, 0xff, 0xff, 0xff, 0xff, 0xff, 0xff, 5], 0x02) is none
