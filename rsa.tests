@@ -1,8 +1,23 @@
+import codec
 import ./vectors { decoded, key_of }
 
 test "signatures from another implementation are accepted" {
   expect is_signed(key_of(vectors.log_key), "hello", decoded(vectors.hello))
   expect is_signed(key_of(vectors.other_key), "hello", decoded(vectors.other_hello))
+  expect is_signed(key_of(vectors.uneven_key), "hello", decoded(vectors.uneven_hello))
+}
+
+test "a signature can't leave out its leading zero" {
+  signature = decoded(vectors.uneven_hello)
+  expect signature[0] == 0
+  expect not is_signed(key_of(vectors.uneven_key), "hello", signature[1..])
+}
+
+test "the numbers that are their own powers sign nothing" (message: List<u8>) {
+  key = key_of(each(vectors.log_key, vectors.other_key))
+  minus_one = key.modulus.to_integer().sub_int(1).magnitude
+  number = each(Nat.zero(), Nat.from_u64(1), minus_one)
+  expect not is_signed(key, message, padded(number, key.modulus.bytes().size))
 }
 
 expect not is_signed(key_of(vectors.log_key), "hellO", decoded(vectors.hello))
@@ -112,3 +127,43 @@ expect element([0x30, 0x80, 0, 0], 0x30) is none
 expect element([0x02, 0x87, 0, 0, 0, 0, 0, 0, 1, 5], 0x02) is some((found, _)) and found == [5]
 expect element([0x02, 0x88, 0, 0, 0, 0, 0, 0, 0, 1, 5], 0x02) is none
 expect element([0x02, 0x87, 0xff, 0xff, 0xff, 0xff, 0xff, 0xff, 0xff, 5], 0x02) is none
+
+fn padded(number: Nat, size: Size) -> List<u8> { number.padded_bytes(size) else panic("too large") }
+
+// The block that RFC 8017 signs, in section 9.2.
+fn block_for(message: [u8], size: Size) -> List<u8> {
+  header = "3031300d060960864801650304020105000420"
+  hex = "0001{"ff".repeat(size - 54)}00{header}{codec.hex(sha256(message))}"
+  codec.from_hex(hex) else panic("not hex")
+}
+
+// Returns a key of this many bits, and a signature that it turns into this block. That takes no
+// private key, since a number's cube is the block if the modulus is the difference between them.
+fn rigged(block: [u8], bits: Size) -> (PublicKey, List<u8>) {
+  (low, shift) = ((bits - 1) % 3, (bits - 1) / 3)
+  target = Nat.from_bytes(block)
+
+  // The cubes of 9/8, 11/8 and 14/8 are well inside 1..2, 2..4 and 4..8.
+  root = Nat.from_u64([u64(9), 11, 14][low]).shl(shift - 3)
+  number = if target.is_odd() { root } else { root.add(Nat.from_u64(1)) }
+  modulus = number.pow(3).checked_sub(target) else panic("the block is too large")
+  if modulus.bit_length() != bits { panic("the modulus has the wrong size") }
+  key = PublicKey.from_der(key_der(integer(modulus), [3])) else panic("not a key")
+  (key, padded(number, block.size))
+}
+
+test "a key of any size accepts just the signed message, at just one length" (message: List<u8>) {
+  (bits, size) = each((2048, 256), (2049, 257), (2055, 257), (2056, 257), (2057, 258), (4096, 512))
+  (key, signature) = rigged(block_for(message, size), bits)
+  expect is_signed(key, message, signature)
+  expect not is_signed(key, message + [0], signature)
+  expect not is_signed(key, message, signature[1..])
+  expect not is_signed(key, message, [0] + signature)
+}
+
+test "every byte of the signed block matters" {
+  var block = block_for("hello", 256)
+  block[each(0..256)] ^= each(0x01, 0x02)
+  (key, signature) = rigged(block, 2048)
+  expect not is_signed(key, "hello", signature)
+}

@@ -77,6 +77,23 @@ pub const other_hello = """
   qILYgwzoedyNzm/3Y0Rv9MX4Wy14u9Mw
   """
 
+// 2,049 bits, so its signatures take 257 bytes.
+pub const uneven_key = """
+  MIIBIjANBgkqhkiG9w0BAQEFAAOCAQ8AMIIBCgKCAQEBKyCeK7ePUp8Mm/OxfYWUVe3GmamDiMDAB8yehayV4Y67aZEJ+/e0
+  QjTEAI0xg8cpZM/hJrT+3MD77oG1hhcxT6r+/h2jfBUdYlB948ttrC1I3EPWKWb1xvw+0USi+WaghURNG3viF5IIaUjyRrdO
+  15p2qd7WCrQ4pcwRSd5GsHZqpFHWn6Vs3nNM4T2EHa4LUODoU5T+ggMs4u5BVHaKS7xHVoEINGsRgdE9FGKdU9vkU3YD6FO+
+  gbbAh4yPt6x1zkPGt8v5gfJb0QESKw5DrUt1lbNn1BaazONyvk2e9onmEM/zCu0jX2D9cO+xWl4DDQNsUYpKFC1egNvO3kZD
+  XQIDAQAB
+  """
+
+// By uneven_key, of "hello". Its first byte is 0.
+pub const uneven_hello = """
+  AD5T3xXg9xwuZmIOvYdy6/jU/YZAinYd+IteqYIEy+LJ9vY28O5DVAATZYVPHeDRyt6gTfHUYHToqAjy9IVbF3XPRBxSXNTh
+  eABk5wlZPlOiSed+FAyWWgNCtyISfStMThLvXz2wIBxXG2j5PatWa7Pe8EesvIgpJ/mUxfYpIGjC+zZv4mqlRLY/aleNExmH
+  UclMDJCiZxKbPPkW/TwK4cyqq2Wa2zANCXyBuxKpiS+wnUYWrkHRevRHT9ueKpXsym24TZJOpKWGDTdI2+9V/6tQHMY3TJff
+  +w9ptQst8VqSW7xOnP96Y0A7us1H6fLH6NkBuvVnfugh29cOV1X90eQ=
+  """
+
 // 2,047 bits.
 pub const short_key = """
   MIIBITANBgkqhkiG9w0BAQEFAAOCAQ4AMIIBCQKCAQBfmeUZBacH4Vz1wHC5fW/KXSF3TGHu3r92Ft8ea4BQ1MrMde90O49S
