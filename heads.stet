@@ -41,7 +41,7 @@ BadSignature is Shown {
 
 pub fn check_signature(signed: SignedHead, key: PublicKey) -> Checked<Head> fails BadSignature
     uses nothing {
-  claim succeeds == rsa.is_signed(key, signed.head.bytes_to_sign(), signed.signature)
+  claim succeeds == key.verifies(signed.head.bytes_to_sign(), signed.signature)
   claim if succeeds { head_of(result) == signed.head }
 
   if not rsa.is_signed(key, signed.head.bytes_to_sign(), signed.signature) { fail BadSignature {} }

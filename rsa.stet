@@ -4,9 +4,14 @@
 import big { Nat }
 import cursor
 import sha256 { sha256 }
+import ./rsa_lemmas
+import ./rsa_model
 
 // RFC 6962 asks this of a log's key, since a shorter one may be factored.
 const min_modulus_bits = 2048
+
+// `big.pow_mod` has no answer for a longer one.
+const max_modulus_bits = 1 << 46
 
 const integer_tag: u8 = 0x02
 const bit_string_tag: u8 = 0x03
@@ -23,6 +28,11 @@ const sha256_header: [u8] = [
 ]
 
 pub type PublicKey { modulus: Nat, exponent: Nat } where modulus.bit_length() >= min_modulus_bits
+  claim rsa_model.is_key(@modulus.value(), @exponent.value())
+
+pub spec fn PublicKey.verifies(self, message: [u8], signature: [u8]) -> Bool {
+  rsa_model.verifies(@modulus.value(), @exponent.value(), message, signature)
+}
 
 // Reads a SubjectPublicKeyInfo, as `Keys.public_parts` returns it. Returns none unless it's an RSA
 // key (RFC 8017, section 3.1) of at least 2,048 bits. It doesn't try to factor the modulus.
@@ -37,7 +47,8 @@ pub fn PublicKey.from_der(der: [u8]) -> PublicKey? uses nothing {
   exponent = try natural(try only_element(after_modulus, integer_tag))
 
   // An even modulus gives away a factor, and anyone can sign for a power of two.
-  if not modulus.is_odd() or modulus.bit_length() < min_modulus_bits { return none }
+  if not modulus.is_odd() { return none }
+  if not (min_modulus_bits <= modulus.bit_length() <= max_modulus_bits) { return none }
 
   // With an exponent of 1, a padded message would be its own signature.
   if not exponent.is_odd() or exponent.bit_length() < 2 { return none }
@@ -73,13 +84,26 @@ fn only_element(input: [u8], tag: u8) -> [u8]? {
 // This builds the one block that a valid signature can hold and compares with it, since parsing the
 // padding is how verifiers have let forgeries in.
 pub fn is_signed(key: PublicKey, message: [u8], signature: [u8]) -> Bool {
+  claim result == key.verifies(message, signature)
+
+  proof rsa_lemmas.size_in_bytes(key.modulus.value(), signature.size)
+  proof big.bit_size_is_monotonic(key.exponent.value(), key.modulus.value())
   size = key.modulus.bit_length().ceil_div(8)
   if signature.size != size { return false }
   number = Nat.from_bytes(signature)
   if number.compare(key.modulus) >= 0 { return false }
 
+  expected = Nat.from_bytes(block(message, size))
+  found = big.pow_mod(number, key.exponent, key.modulus) else return false
+  proof found.equals_by_value(expected)
+  found == expected
+}
+
+fn block(message: [u8], size: Int) -> List<u8> {
+  require min_modulus_bits <= 8 * size <= max_modulus_bits
+  claim result == rsa_model.block(message, size)
+
   digest = sha256(message)
   padding = List.filled(size - 3 - sha256_header.size - digest.size, u8(0xff))
-  expected = concat([[0, 1], padding, [0], sha256_header, digest])
-  big.pow_mod(number, key.exponent, key.modulus) == Nat.from_bytes(expected)
+  concat([[0, 1], padding, [0], sha256_header, digest])
 }
