@@ -31,6 +31,8 @@ Backdated is Shown {
 
 // Entries may share a stamp, and then keep the order that they came in.
 pub fn AuditLog.append(edit self, take entry: Entry) fails Backdated uses nothing {
+  claim never panics
+  claim terminates
   claim fails == ((old @entries).last() is some(last) and (old entry).time < last.time)
   claim if succeeds { @entries == old @entries + [old entry] } else { identical(self, old self) }
 
@@ -43,7 +45,12 @@ pub fn AuditLog.append(edit self, take entry: Entry) fails Backdated uses nothin
 }
 
 // Returns the head over all the entries so far, for the caller to sign.
-pub fn AuditLog.head(self) -> Head uses nothing { Head { size: @entries.size, root: @tree.root() } }
+pub fn AuditLog.head(self) -> Head uses nothing {
+  claim never panics
+  claim terminates
+
+  Head { size: @entries.size, root: @tree.root() }
+}
 
 // There's no proof, since the window holds an entry. `index` is that of its first.
 pub data NotEmpty { index: Size }
@@ -54,6 +61,8 @@ NotEmpty is Shown {
 
 // Builds a proof against the head that `head` returns now.
 pub fn AuditLog.prove_empty(self, window: Window) -> Proof fails NotEmpty uses nothing {
+  claim never panics
+  claim terminates
   claim fails == @entries.any(entry => window.opens <= entry.time <= window.closes)
   claim if succeeds { absence.is_valid(result, @head(), window) }
 

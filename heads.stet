@@ -41,6 +41,8 @@ BadSignature is Shown {
 
 pub fn check_signature(signed: SignedHead, key: PublicKey) -> Checked<Head> fails BadSignature
     uses nothing {
+  claim never panics
+  claim terminates
   claim succeeds == key.verifies(signed.head.bytes_to_sign(), signed.signature)
   claim if succeeds { head_of(result) == signed.head }
 

@@ -37,6 +37,9 @@ pub spec fn PublicKey.verifies(self, message: [u8], signature: [u8]) -> Bool {
 // Reads a SubjectPublicKeyInfo, as `Keys.public_parts` returns it. Returns none unless it's an RSA
 // key (RFC 8017, section 3.1) of at least 2,048 bits. It doesn't try to factor the modulus.
 pub fn PublicKey.from_der(der: [u8]) -> PublicKey? uses nothing {
+  claim never panics
+  claim terminates
+
   info = try only_element(der, sequence_tag)
   (algorithm, after_algorithm) = try element(info, sequence_tag)
   if algorithm != rsa_algorithm { return none }
