@@ -6,6 +6,7 @@ pub module
 must only panic explicitly
 
 import json { Json }
+import ./model
 import ./rsa
 import ./tree
 
@@ -22,6 +23,8 @@ pub SignedHead is Json
 const signing_context = "absence tree head v1\n"
 
 pub fn Head.bytes_to_sign(self) -> List<u8> uses nothing {
+  claim result == model.head_bytes(@size, @root)
+
   var message = concat([signing_context, u64(@size).be_bytes()])
   if @root is some(root) { message.extend(tree.node_bytes(root)) }
   message

@@ -20,6 +20,12 @@ pub spec fn pair_input(left: Node, right: Node) -> [u8] {
   [1] + node_bytes(left) + node_bytes(right)
 }
 
+// What the log signs.
+pub spec fn head_bytes(size: Size, root: Node?) -> [u8] {
+  start = "absence tree head v1\n".bytes + big_endian_bytes(size, 8)
+  if root is some(node) { start + node_bytes(node) } else { start }
+}
+
 // SHA-256, as an array.
 pub spec fn digest(input: [u8]) -> [u8; 32] {
   opaque

@@ -3,8 +3,9 @@
 import ./absence { Inclusion, Proof, Window }
 import ./audit_log { AuditLog }
 import ./binding_lemmas { inclusions_agree }
-import ./heads { Checked, Head }
+import ./heads { Checked, Head, PublicKey, SignedHead }
 import ./model
+import ./rsa_lemmas
 
 // The builder makes a proof for every empty window, and the checker accepts it.
 pub fn empty_window_is_accepted(log: AuditLog, checked: Checked<Head>, window: Window) {
@@ -74,9 +75,20 @@ pub proof fn neighbor_is_genuine(log: AuditLog, neighbor: Inclusion) {
   }
 }
 
-// A signature of one head can't serve for another.
+// No two heads have the same bytes to sign.
 pub proof fn heads_are_signed_apart(a: Head, b: Head) {
   claim if a.bytes_to_sign() == b.bytes_to_sign() { a == b }
+}
+
+// A server can't move a signature to another head, and no signature is good for every head.
+pub proof fn signature_serves_one_head(a: SignedHead, b: SignedHead, key: PublicKey) {
+  require a.signature == b.signature, a.head != b.head
+  claim if heads.check_signature(a, key) returns _ and heads.check_signature(b, key) returns _ {
+    model.collide([a.head.bytes_to_sign()], [b.head.bytes_to_sign()])
+  }
+
+  heads_are_signed_apart(a.head, b.head)
+  rsa_lemmas.block_fixes_digest(a.head.bytes_to_sign(), b.head.bytes_to_sign(), a.signature.size)
 }
 
 spec fn has_collision(proof: Proof, other: Inclusion, size: Int) -> Bool {

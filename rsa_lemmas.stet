@@ -1,6 +1,8 @@
-// Why rsa.stet, which counts bits, agrees with RFC 8017, which compares numbers.
+// Facts about RFC 8017's numbers and blocks.
 
 import big { bit_size }
+import sha256 { sha256_of }
+import ./rsa_model { block }
 
 // A number takes `size` bytes exactly when its bits round up to that many.
 pub proof fn size_in_bytes(n: Int, size: Int) {
@@ -22,4 +24,13 @@ proof fn fits_in_bytes(n: Int, size: Int) {
     big.bit_size_upper_bound(n)
     big.power_of_two_is_monotonic(min(bit_size(n), 8 * size), 8 * size)
   }
+}
+
+// Two messages have the same block only if they have the same digest.
+pub proof fn block_fixes_digest(a: [u8], b: [u8], size: Int) {
+  claim if big_endian(block(a, size)) == big_endian(block(b, size)) { sha256_of(a) == sha256_of(b) }
+
+  big_endian_order(block(a, size), block(b, size))
+  spec start = block(a, size).size - 32
+  prove block(a, size)[start..] == sha256_of(a) and block(b, size)[start..] == sha256_of(b)
 }
