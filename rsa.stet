@@ -39,6 +39,14 @@ pub spec fn PublicKey.verifies(self, message: [u8], signature: [u8]) -> Bool {
 pub fn PublicKey.from_der(der: [u8]) -> PublicKey? uses nothing {
   claim never panics
   claim terminates
+  claim if rsa_model.numbers_in(der) is some(numbers)
+      and rsa_model.is_key(numbers.modulus, numbers.exponent) {
+    result is some(key)
+      and key.modulus.value() == numbers.modulus
+      and key.exponent.value() == numbers.exponent
+  } else {
+    result is none
+  }
 
   info = try only_element(der, sequence_tag)
   (algorithm, after_algorithm) = try element(info, sequence_tag)
@@ -67,6 +75,12 @@ fn natural(contents: [u8]) -> Nat? {
 
 // Returns the contents of the DER element that the input starts with, and what follows it.
 fn element(input: [u8], tag: u8) -> ([u8], [u8])? {
+  claim if rsa_model.first_element(input) is some(first) and first.tag == tag {
+    result is some((contents, rest)) and contents == first.contents and rest == first.rest
+  } else {
+    result is none
+  }
+
   var reader = cursor.new(input)
   {
     if reader.u8() != tag { return none }
