@@ -13,6 +13,7 @@ pub type AuditLog { pub readonly entries: List<Entry>, tree: Tree }
   claim every i in 1..@entries.size { @entries[i - 1].time <= @entries[i].time }
   claim @tree.leaves().size == @entries.size
     and every i, entry in @entries { @tree.leaves()[i] == model.leaf(entry) }
+  claim every method { (old @entries).is_prefix_of(@entries) }
 
 pub fn AuditLog.new() -> AuditLog uses nothing {
   claim result.entries.is_empty()

@@ -75,6 +75,28 @@ pub proof fn neighbor_is_genuine(log: AuditLog, neighbor: Inclusion) {
   }
 }
 
+// An auditor who is told `:empty` needn't ask again, since all that the log appends is later.
+pub proof fn empty_verdict_is_final(
+  log: AuditLog,
+  grown: AuditLog,
+  checked: Checked<Head>,
+  window: Window,
+  proof: Proof,
+  appended: Size,
+) {
+  require heads.head_of(checked) == log.head()
+  require log.entries.is_prefix_of(grown.entries), log.entries.size <= appended < grown.entries.size
+  claim if absence.check_proof(checked, window, proof) returns :empty
+      and proof.later is :neighbor(later)
+      and log.inclusion(later.index) returns real {
+    grown.entries[appended].time > window.closes or collides(later, real, log.entries.size)
+  }
+
+  if absence.is_valid(proof, log.head(), window) and proof.later is :neighbor(later) {
+    neighbor_is_genuine(log, later)
+  }
+}
+
 // No two heads have the same bytes to sign.
 pub proof fn heads_are_signed_apart(a: Head, b: Head) {
   claim if a.bytes_to_sign() == b.bytes_to_sign() { a == b }
