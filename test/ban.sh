@@ -12,10 +12,11 @@ cp "$package/package.stet" .
 stet add "$package" audit/absence
 cp package.stet no_limits
 
-# Writes a program that gets its checked head from the expression $1.
+# Writes a program that gets its checked head from the expression $1, with any imports in $2.
 program() {
   cat > src/main.stet <<END
 import audit/absence/heads
+$2
 
 fn main() {
   head = heads.Head { size: 0, root: none }
@@ -61,3 +62,15 @@ program '{
     other
   }'
 refused 'not-yours: .*can reveal'
+program 'json.decode<heads.Checked<heads.Head>>("")' 'import json'
+refused 'unmet-trait: .*json.Json'
+
+# Only heads.stet can make or open the seal, and no claim would cover a new function there that did.
+# So before you add to this list, give that function a claim, or mark it as `restricted`.
+grep -E 'Checked(<[^(]*>)?\(|\breveal\b|\bsealed\b|^part ' "$package/heads.stet" > seal_lines
+diff - seal_lines <<END
+pub sealed Checked
+  Checked(signed.head)
+  Checked(head)
+pub fn head_of(checked: Checked<Head>) -> Head uses nothing { reveal checked }
+END
