@@ -45,6 +45,8 @@ proof fn climbs_agree(
   if i / 2 == j / 2 and not (i % 2 == 0 and i + 1 == width) {
     (a_left, a_right) = if i % 2 == 0 { (a, a_path[0]) } else { (a_path[0], a) }
     (b_left, b_right) = if j % 2 == 0 { (b, b_path[0]) } else { (b_path[0], b) }
+
+    // Both pairs have the same hash, and there's no collision.
     prove model.pair_input(a_left, a_right) == model.pair_input(b_left, b_right)
     pair_input_is_unique(a_left, a_right, b_left, b_right)
   }

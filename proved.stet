@@ -109,7 +109,6 @@ pub proof fn signature_serves_one_head(a: SignedHead, b: SignedHead, key: Public
     model.collide([a.head.bytes_to_sign()], [b.head.bytes_to_sign()])
   }
 
-  heads_are_signed_apart(a.head, b.head)
   rsa_lemmas.block_fixes_digest(a.head.bytes_to_sign(), b.head.bytes_to_sign(), a.signature.size)
 }
 

@@ -9,6 +9,7 @@ pub proof fn size_in_bytes(n: Int, size: Int) {
   require n > 0, size >= 0
   claim (pow256(size - 1) <= n < pow256(size)) == (size == bit_size(n).ceil_div(8))
 
+  // It fits in `size` bytes, and not in one fewer.
   fits_in_bytes(n, size)
   if size > 0 { fits_in_bytes(n, size - 1) }
 }
@@ -18,12 +19,7 @@ proof fn fits_in_bytes(n: Int, size: Int) {
   claim (n < pow256(size)) == (bit_size(n) <= 8 * size)
 
   big.pow256_is_power_of_two(size)
-  if n < pow256(size) {
-    big.bit_size_at_most(n, 8 * size)
-  } else {
-    big.bit_size_upper_bound(n)
-    big.power_of_two_is_monotonic(min(bit_size(n), 8 * size), 8 * size)
-  }
+  if n < pow256(size) { big.bit_size_at_most(n, 8 * size) } else { big.bit_size_upper_bound(n) }
 }
 
 // Two messages have the same block only if they have the same digest.
@@ -31,6 +27,4 @@ pub proof fn block_fixes_digest(a: [u8], b: [u8], size: Int) {
   claim if big_endian(block(a, size)) == big_endian(block(b, size)) { sha256_of(a) == sha256_of(b) }
 
   big_endian_order(block(a, size), block(b, size))
-  spec start = block(a, size).size - 32
-  prove block(a, size)[start..] == sha256_of(a) and block(b, size)[start..] == sha256_of(b)
 }
