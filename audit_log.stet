@@ -78,6 +78,8 @@ pub fn AuditLog.prove_empty(self, window: Window) -> Proof fails NotEmpty uses n
 
 internal fn AuditLog.inclusion(self, index: Size) -> Inclusion {
   require index < @entries.size
+  claim never panics
+  claim terminates
   claim result.index == index and result.entry == @entries[index]
   claim absence.is_authentic(result, @head())
 
