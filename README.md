@@ -71,18 +71,39 @@ package.stet, and then doesn't build if it's used:
   even if a dishonest log signs unsorted entries: no entry that has a path to the root can be hidden.
 - The builder makes a proof exactly when the window is empty, and the checker accepts it against the
   log's head.
-- `check_signature` gives a checked head exactly when the RSA check passes, and it's the head that
-  was signed. No two heads have the same bytes to sign. The RSA check itself is only tested.
-- `append` adds to the end, and refuses just a backdated entry, which changes nothing.
-- `check_proof` ends, and never panics, whatever the proof holds.
+- After the verdict `:empty`, all that an `AuditLog` appends is stamped after the window, short of
+  such a collision.
+- `check_signature` gives a checked head exactly when the signature is valid by RFC 8017 (PKCS #1
+  v1.5, with SHA-256) for the bytes in the table below, and it's the head that was signed. One
+  signature can't pass for two heads under one key, unless their bytes are a SHA-256 collision.
+- `PublicKey.from_der` returns a key exactly when the bytes hold an RSA key, and it has their two
+  numbers. That means an odd modulus of 2,048 to 2^46 bits, and an odd exponent that's at least 3 and
+  less than the modulus.
+- `append` adds to the end, and refuses just a backdated entry, which changes nothing. A log stays in
+  timestamp order, and none of its methods changes or removes an entry.
+- `check_signature`, `check_proof` and `PublicKey.from_der` end, and never panic, whatever they're
+  given. The same goes for the log's `append`, `head` and `prove_empty`.
 
-The laws that span both sides are in proved.stet, in the terms that model.stet defines.
+The laws that span both sides are in proved.stet. The claims use the terms that model.stet and
+rsa_model.stet define.
+
+## Where the proofs stop
+
+- They don't show that a signature is hard to forge, or a collision hard to find. A modulus that's
+  easy to factor is still read as a key.
+- They take the claims of Stet's SHA-256 and big integers as given.
+- They assume that memory and time don't run out. The package doesn't limit the size of a server's
+  answer, and a longer key takes longer to check.
+- They start from a `Proof` and a `SignedHead`, so they don't cover reading those from JSON.
 
 ## What's only tested
 
-- Reading RSA keys and verifying signatures, against another implementation's.
-- That the ban stops a build, and that a program can't make or edit a `Checked<Head>` itself.
+- That the models say what the standards do. Keys, signatures and hashes from other implementations
+  are tried, and the tree is compared with RFC 9162's definition.
+- That the ban stops a build, and that `check_signature` and the marked call are the only ways to get
+  a `Checked<Head>`.
 - The JSON, the reason that a refusal gives, and the index in `NotEmpty`.
+- That the example above builds under the ban, and runs. Its script and the demo's need `openssl`.
 - Speed. A log of a million short entries took 2 s to build and 150 MB, and building and checking a
   proof took 8 µs.
 
