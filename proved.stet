@@ -1,19 +1,23 @@
 // Laws that span the log and the auditor. This file is only here for its proofs.
 
-import ./absence { Inclusion, Proof, Window }
+import ./absence { Inclusion, Proof, Verdict, Window }
 import ./audit_log { AuditLog }
 import ./binding_lemmas { inclusions_agree }
 import ./heads { Checked, Head, PublicKey, SignedHead }
 import ./model
 import ./rsa_lemmas
 
-// The builder makes a proof for every empty window, and the checker accepts it.
-pub fn empty_window_is_accepted(log: AuditLog, checked: Checked<Head>, window: Window) {
+// The builder makes a proof for every empty window, and the checker accepts it. The verdict is
+// `:empty` as soon as the log has an entry after the window.
+pub fn empty_window_is_accepted(log: AuditLog, checked: Checked<Head>, window: Window) -> Verdict {
   require heads.head_of(checked) == log.head()
   claim succeeds
     == log.entries.all(entry => entry.time < window.opens or entry.time > window.closes)
+  claim if succeeds {
+    (result is :empty) == log.entries.any(entry => entry.time > window.closes)
+  }
 
-  _ = absence.check_proof(checked, window, log.prove_empty(window))
+  absence.check_proof(checked, window, log.prove_empty(window))
 }
 
 // No window that contains an entry gets an accepted proof. This holds for any head at all, even one
@@ -86,10 +90,9 @@ pub proof fn empty_verdict_is_final(
 ) {
   require heads.head_of(checked) == log.head()
   require log.entries.is_prefix_of(grown.entries), log.entries.size <= appended < grown.entries.size
-  claim if absence.check_proof(checked, window, proof) returns :empty
-      and proof.later is :neighbor(later)
-      and log.inclusion(later.index) returns real {
-    grown.entries[appended].time > window.closes or collides(later, real, log.entries.size)
+  claim if absence.check_proof(checked, window, proof) returns :empty {
+    grown.entries[appended].time > window.closes
+      or (proof.later is :neighbor(later) and collides_with_log(later, log))
   }
 
   if absence.is_valid(proof, log.head(), window) and proof.later is :neighbor(later) {
@@ -115,6 +118,11 @@ pub proof fn signature_serves_one_head(a: SignedHead, b: SignedHead, key: Public
 spec fn has_collision(proof: Proof, other: Inclusion, size: Int) -> Bool {
   (proof.earlier is :neighbor(earlier) and collides(earlier, other, size))
     or (proof.later is :neighbor(later) and collides(later, other, size))
+}
+
+spec fn collides_with_log(neighbor: Inclusion, log: AuditLog) -> Bool {
+  neighbor.index < log.entries.size
+    and collides(neighbor, log.inclusion(neighbor.index), log.entries.size)
 }
 
 spec fn collides(a: Inclusion, b: Inclusion, size: Int) -> Bool {
