@@ -3,11 +3,12 @@
 import ./model { climb, climb_inputs, collide, inputs, is_divided_at, is_included, is_in_order }
 import ./tree { Inclusion, Node }
 
-// An entry that's in order is the only one at its index, and divides the others by time.
+// An entry that's in order is the only one at its index, has only one path, and divides the others
+// by time.
 pub proof fn inclusions_agree(ours: Inclusion, theirs: Inclusion, size: Int, root: Node?) {
   require is_included(ours, size, root), is_included(theirs, size, root), is_in_order(ours, size)
   require not collide(inputs(ours, size), inputs(theirs, size))
-  claim if theirs.index == ours.index { theirs.entry == ours.entry }
+  claim if theirs.index == ours.index { theirs == ours }
   claim if theirs.index < ours.index { theirs.entry.time <= ours.entry.time }
   claim if theirs.index > ours.index { theirs.entry.time >= ours.entry.time }
 
@@ -33,7 +34,7 @@ proof fn climbs_agree(
   require climb(a, i, width, a_path) == climb(b, j, width, b_path)
   require not collide(climb_inputs(a, i, width, a_path), climb_inputs(b, j, width, b_path))
   decreases width
-  claim if j == i { b == a }
+  claim if j == i { b == a and b_path == a_path }
   claim if j < i { b.latest <= time }
   claim if j > i { b.earliest >= time }
 

@@ -79,6 +79,37 @@ pub proof fn neighbor_is_genuine(log: AuditLog, neighbor: Inclusion) {
   }
 }
 
+// `:log_unordered` blames whoever signed the head, so nobody can forge a proof that gets it from an
+// honest log's.
+pub proof fn honest_log_is_not_blamed(
+  log: AuditLog,
+  checked: Checked<Head>,
+  window: Window,
+  proof: Proof,
+) {
+  require heads.head_of(checked) == log.head()
+  claim if absence.check_proof(checked, window, proof) fails :log_unordered {
+    (proof.earlier is :neighbor(earlier) and collides_with_log(earlier, log))
+      or (proof.later is :neighbor(later) and collides_with_log(later, log))
+  }
+
+  if proof.earlier is :neighbor(earlier) { included_neighbor_is_in_order(log, earlier) }
+  if proof.later is :neighbor(later) { included_neighbor_is_in_order(log, later) }
+}
+
+// Short of a collision, the only path from an index to the log's root is the log's own.
+proof fn included_neighbor_is_in_order(log: AuditLog, neighbor: Inclusion) {
+  spec head = log.head()
+
+  claim if model.is_included(neighbor, head.size, head.root) {
+    model.is_in_order(neighbor, head.size) or collides_with_log(neighbor, log)
+  }
+
+  if model.is_included(neighbor, head.size, head.root) and not collides_with_log(neighbor, log) {
+    inclusions_agree(log.inclusion(neighbor.index), neighbor, head.size, head.root)
+  }
+}
+
 // An auditor who is told `:empty` needn't ask again, since all that the log appends is later.
 pub proof fn empty_verdict_is_final(
   log: AuditLog,
