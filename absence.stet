@@ -25,6 +25,7 @@ Reversed is Shown {
 }
 
 pub fn Window.new(opens: Moment, closes: Moment) -> Window fails Reversed uses nothing {
+  claim never panics
   claim fails == (closes < opens)
   claim if succeeds { result.opens == opens and result.closes == closes }
 

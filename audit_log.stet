@@ -35,6 +35,7 @@ pub fn AuditLog.append(edit self, take entry: Entry) fails Backdated uses nothin
   claim never panics
   claim terminates
   claim fails == ((old @entries).last() is some(last) and (old entry).time < last.time)
+  claim if fails Backdated { latest } { (old @entries).last()?.time == latest }
   claim if succeeds { @entries == old @entries + [old entry] } else { identical(self, old self) }
 
   if @entries.last() is some(last) and entry.time < last.time {
@@ -65,6 +66,10 @@ pub fn AuditLog.prove_empty(self, window: Window) -> Proof fails NotEmpty uses n
   claim never panics
   claim terminates
   claim fails == @entries.any(entry => window.opens <= entry.time <= window.closes)
+  claim if fails NotEmpty { index } {
+    @entries.find_where(entry => window.opens <= entry.time <= window.closes) == index
+  }
+
   claim if succeeds { absence.is_valid(result, @head(), window) }
 
   gap = @entries.partition_point(entry => entry.time < window.opens)
