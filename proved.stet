@@ -1,5 +1,6 @@
 // Laws that span the log and the auditor. This file is only here for its proofs.
 
+import json
 import ./absence { Inclusion, Proof, Verdict, Window }
 import ./audit_log { AuditLog }
 import ./binding_lemmas { inclusions_agree }
@@ -144,6 +145,20 @@ pub proof fn signature_serves_one_head(a: SignedHead, b: SignedHead, key: Public
   }
 
   rsa_lemmas.block_fixes_digest(a.head.bytes_to_sign(), b.head.bytes_to_sign(), a.signature.size)
+}
+
+// What the log sends as JSON is what the auditor reads.
+pub proof fn answer_survives_json(signed: SignedHead, proof: Proof) {
+  claim json.try_decode<SignedHead>(json.encode(signed)) == signed
+  claim json.try_decode<Proof>(json.encode(proof)) == proof
+}
+
+// No JSON that a server sends can crash or hang the auditor.
+pub fn any_json_can_be_read(head_json: [u8], proof_json: [u8]) -> (SignedHead, Proof) {
+  claim never panics
+  claim terminates
+
+  (json.decode<SignedHead>(head_json), json.decode<Proof>(proof_json))
 }
 
 spec fn has_collision(proof: Proof, other: Inclusion, size: Int) -> Bool {
