@@ -111,7 +111,8 @@ pub fn is_signed(key: PublicKey, message: [u8], signature: [u8]) -> Bool {
   if number.compare(key.modulus) >= 0 { return false }
 
   expected = Nat.from_bytes(block(message, size))
-  found = big.pow_mod(number, key.exponent, key.modulus) else return false
+  found = big.pow_mod(number, key.exponent, key.modulus)
+    else panic("a key's numbers are within pow_mod's limits")
   proof found.equals_by_value(expected)
   found == expected
 }
