@@ -66,11 +66,16 @@ program 'json.decode<heads.Checked<heads.Head>>("")' 'import json'
 refused 'unmet-trait: .*json.Json'
 
 # Only heads.stet can make or open the seal, and no claim would cover a new function there that did.
-# So before you add to this list, give that function a claim, or mark it as `restricted`.
-grep -E 'Checked(<[^(]*>)?\(|\breveal\b|\bsealed\b|^part ' "$package/heads.stet" > seal_lines
+# It could do so by another name, or by giving the seal a format, so this lists every line of the
+# package that does more with `Checked` than import it or take one as a parameter.
+# Before you add a function to the list, give it a claim, or mark it as `restricted`.
+sed -E '/^ *\/\//d; /^import /d; s/checked: Checked<Head>//' "$package"/*.stet |
+  grep -E '\b(Checked|reveal|sealed)\b|^part ' > seal_lines
 diff - seal_lines <<END
 pub sealed Checked
+pub fn check_signature(signed: SignedHead, key: PublicKey) -> Checked<Head> fails BadSignature
   Checked(signed.head)
+pub restricted fn skip_signature_check(head: Head) -> Checked<Head> uses nothing {
   Checked(head)
-pub fn head_of(checked: Checked<Head>) -> Head uses nothing { reveal checked }
+pub fn head_of() -> Head uses nothing { reveal checked }
 END
