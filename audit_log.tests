@@ -53,6 +53,24 @@ test "a proof still holds against its own head after the log grows" {
   expect absence.check_proof(head, window(11, 19), proof) == :empty
 }
 
+test "an old head can't give the verdict :empty for a window that has filled since" {
+  var log = log_of([10, 20].first_items(each(0..=2)))
+  old_head = heads.skip_signature_check(log.head())
+  old_proof = log.prove_empty(window(21, 29))
+  for stamp in [25, 30] { log.append(entry_at(stamp)) }
+  expect absence.check_proof(old_head, window(21, 29), old_proof) == :empty_so_far
+
+  later = log.prove_empty(window(26, 29)).later
+  expect absence.check_proof(old_head, window(21, 29), Proof { ..old_proof, later }) fails _
+}
+
+test "an entry from far in the future closes the log until then" {
+  var log = log_of([10])
+  log.append(Entry { time: last_moment(), payload: [] })
+  expect log.append(entry_at(20)) fails Backdated { latest: last_moment() }
+  expect audit(log, window(11, 29)) == :empty
+}
+
 test "the first and last moments work like any others" {
   (first, last) = (first_moment(), last_moment())
   var log = AuditLog.new()
