@@ -70,31 +70,36 @@ package.stet, and then doesn't build if it's used:
   differ from the log's own entry, unless the paths involved hold a SHA-256 collision. The first holds
   even if a dishonest log signs unsorted entries: no entry that has a path to the root can be hidden.
 - The builder makes a proof exactly when the window is empty, and the checker accepts it against the
-  log's head.
+  log's head. The verdict is `:empty` exactly when the log has an entry after the window.
 - After the verdict `:empty`, all that an `AuditLog` appends is stamped after the window, short of
   such a collision.
+- No proof gets the refusal `:log_unordered` against an `AuditLog`'s head, again short of a collision.
 - `check_signature` gives a checked head exactly when the signature is valid by RFC 8017 (PKCS #1
   v1.5, with SHA-256) for the bytes in the table below, and it's the head that was signed. One
   signature can't pass for two heads under one key, unless their bytes are a SHA-256 collision.
-- `PublicKey.from_der` returns a key exactly when the bytes hold an RSA key, and it has their two
-  numbers. That means an odd modulus of 2,048 to 2^46 bits, and an odd exponent that's at least 3 and
-  less than the modulus.
+- `PublicKey.from_der` returns a key exactly when the bytes have the form of an RSA key, and it has
+  their two numbers. That means an odd modulus of 2,048 to 2^46 bits, and an odd exponent that's at
+  least 3 and less than the modulus.
 - `append` adds to the end, and refuses just a backdated entry, which changes nothing. A log stays in
   timestamp order, and none of its methods changes or removes an entry.
+- `Backdated` gives the last entry's time, and `NotEmpty` the index of the first entry in the window.
+- A `Proof` and a `SignedHead` read back from their JSON unchanged.
 - `check_signature`, `check_proof` and `PublicKey.from_der` end, and never panic, whatever they're
-  given. The same goes for the log's `append`, `head` and `prove_empty`.
+  given. The same goes for the log's `append`, `head` and `prove_empty`, and for `json.decode` of a
+  `Proof` or a `SignedHead`.
 
 The laws that span both sides are in proved.stet. The claims use the terms that model.stet and
 rsa_model.stet define.
 
 ## Where the proofs stop
 
+- They're about the head that was signed. Whoever has the log's key can sign one that leaves an entry
+  out, even an entry that an earlier head had, and its window is then `:empty`.
 - They don't show that a signature is hard to forge, or a collision hard to find. A modulus that's
-  easy to factor is still read as a key.
-- They take the claims of Stet's SHA-256 and big integers as given.
+  prime or easy to factor is still read as a key, and anyone can then sign heads.
+- They take the claims of Stet's SHA-256, big integers and JSON as given.
 - They assume that memory and time don't run out. The package doesn't limit the size of a server's
   answer, and a longer key takes longer to check.
-- They start from a `Proof` and a `SignedHead`, so they don't cover reading those from JSON.
 
 ## What's only tested
 
@@ -102,7 +107,7 @@ rsa_model.stet define.
   are tried, and the tree is compared with RFC 9162's definition.
 - That the ban stops a build, and that `check_signature` and the marked call are the only ways to get
   a `Checked<Head>`.
-- The JSON, the reason that a refusal gives, and the index in `NotEmpty`.
+- The JSON's layout, and which reason a refusal gives, apart from the rule on `:log_unordered` above.
 - That the example above builds under the ban, and runs. Its script and the demo's need `openssl`.
 - Speed. A log of a million short entries took 2 s to build and 150 MB, and building and checking a
   proof took 8 µs.
