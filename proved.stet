@@ -95,7 +95,9 @@ pub proof fn honest_log_is_not_blamed(
   }
 
   if proof.earlier is :neighbor(earlier) { included_neighbor_is_in_order(log, earlier) }
-  if proof.later is :neighbor(later) { included_neighbor_is_in_order(log, later) }
+  if proof.later is :neighbor(later) {
+    included_neighbor_is_in_order(log, later)  // The same reason serves for this side.
+  }
 }
 
 // Short of a collision, the only path from an index to the log's root is the log's own.

@@ -9,9 +9,10 @@ pub proof fn size_in_bytes(n: Int, size: Int) {
   require n > 0, size >= 0
   claim (pow256(size - 1) <= n < pow256(size)) == (size == bit_size(n).ceil_div(8))
 
-  // It fits in `size` bytes, and not in one fewer.
-  fits_in_bytes(n, size)
-  if size > 0 { fits_in_bytes(n, size - 1) }
+  fits_in_bytes(n, size)  // It fits in `size` bytes.
+  if size > 0 {
+    fits_in_bytes(n, size - 1)  // It doesn't fit in one fewer.
+  }
 }
 
 proof fn fits_in_bytes(n: Int, size: Int) {
