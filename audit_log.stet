@@ -54,6 +54,20 @@ pub fn AuditLog.head(self) -> Head uses nothing {
   Head { size: @entries.size, root: @tree.root() }
 }
 
+// The size that was asked for is more than the log's, which is `size`.
+pub data BeyondLog { size: Size }
+
+BeyondLog is Shown {
+  fn text(self) -> Text { "the log's size is only {@size}" }
+}
+
+// Returns the head that the log had at this size.
+pub fn AuditLog.head_at(self, size: Size) -> Head fails BeyondLog uses nothing {
+  if size > @entries.size { fail BeyondLog { size: @entries.size } }
+
+  Head { size, root: @tree.root_at(size) }
+}
+
 // There's no proof, since the window holds an entry. `index` is that of its first.
 pub data NotEmpty { index: Size }
 

@@ -1,5 +1,5 @@
 import ./absence { Verdict }
-import ./samples { at, entry_at, first_moment, last_moment, log_of, window }
+import ./samples { at, day, entry_at, first_moment, last_moment, log_of, log_with, window }
 
 expect AuditLog.new().head() == Head { size: 0, root: none }
 
@@ -94,3 +94,11 @@ test "an audit agrees with reading the whole log" (drawn: FewStamps, start: u8, 
       == if stamps.any(stamp => stamp > closes) { Verdict.empty } else { Verdict.empty_so_far }
   }
 }
+
+test "the head at an earlier size is the one that the log gave then" {
+  size = each(0..=7)
+  expect log_with(day()).head_at(size) == log_with(day()[..size]).head()
+}
+
+expect log_with(day()).head_at(8) fails BeyondLog { size: 7 }
+expect AuditLog.new().head_at(1 << 56) fails BeyondLog { size: 0 }

@@ -1,4 +1,5 @@
 // Sample logs, for the other tests to share.
+import time
 import ./absence { Entry, Window }
 import ./audit_log { AuditLog }
 
@@ -21,3 +22,28 @@ pub fn log_of(stamps: [Int]) -> AuditLog {
 }
 
 pub fn window(opens: Int, closes: Int) -> Window { Window.new(at(opens), at(closes)) }
+
+pub fn clock(text: Str) -> Moment { time.parse("2027-01-07T{text}:00Z") else panic("not a time") }
+
+pub fn event(payload: Str, stamp: Str) -> Entry {
+  Entry { time: clock(stamp), payload: copy payload.bytes }
+}
+
+// Seven entries on one day, two of which share a stamp.
+pub fn day() -> List<Entry> {
+  [
+    event("a", "10:00"),
+    event("b", "11:00"),
+    event("c", "11:00"),
+    event("d", "13:00"),
+    event("e", "15:00"),
+    event("f", "16:00"),
+    event("g", "18:00"),
+  ]
+}
+
+pub fn log_with(entries: [Entry]) -> AuditLog {
+  var log = AuditLog.new()
+  for entry in entries { log.append(entry) }
+  log
+}

@@ -65,6 +65,22 @@ pub fn Tree.root(self) -> Node? {
   try @levels[@levels.size - 1].first()
 }
 
+// Returns the root that the tree had at this size. Only the last node of each level has changed
+// since, so this hashes at most once for each.
+pub fn Tree.root_at(self, size: Int) -> Node? {
+  require 0 <= size <= @levels[0].size
+
+  if size == 0 { return none }
+  var last = size - 1
+  var edge = @levels[0][last]
+  for level in @levels {
+    if last % 2 == 1 { edge = join(level[last - 1], edge) }
+    last /= 2
+  }
+
+  edge
+}
+
 // Adds a leaf, which changes only the last node of each level.
 pub fn Tree.push(edit self, node: Node) {
   claim @leaves() == (old self).leaves() + [node]

@@ -34,6 +34,13 @@ test "the tree has RFC 9162's shape at every size" {
   expect tree_of(entries).root() == plain_root(entries)
 }
 
+test "the root at an earlier size is that of the entries so far" {
+  entries = List.filled_by(each(0..35), i => entry_at(i))
+  grown = tree_of(entries)
+  expect grown.root_at(0) is none
+  for size in 1..=entries.size { expect grown.root_at(size) == plain_root(entries[..size]) }
+}
+
 test "the root spans all the entries, in whatever order they come" (entries: List<Entry>) {
   root = tree_of(entries).root()
   expect root?.earliest == entries.map(entry => entry.time).min()
