@@ -86,21 +86,36 @@ pub fn AuditLog.prove_empty(self, window: Window) -> Proof fails NotEmpty uses n
 
   claim if succeeds { absence.is_valid(result, @head(), window) }
 
-  gap = @entries.partition_point(entry => entry.time < window.opens)
-  if @entries.get(gap) is some(next) and next.time <= window.closes { fail NotEmpty { index: gap } }
+  @bracket(window, @entries.size)
+}
+
+// Answers as `prove_empty` did when the log had this size, so later entries don't count.
+pub fn AuditLog.prove_empty_at(self, window: Window, size: Size) -> Proof fails BeyondLog | NotEmpty
+    uses nothing {
+  if size > @entries.size { fail BeyondLog { size: @entries.size } }
+
+  @bracket(window, size)
+}
+
+// Finds the window's neighbors among the first `size` entries.
+fn AuditLog.bracket(self, window: Window, size: Size) -> Proof fails NotEmpty {
+  require size <= @entries.size
+
+  gap = @entries[..size].partition_point(entry => entry.time < window.opens)
+  if gap < size and @entries[gap].time <= window.closes { fail NotEmpty { index: gap } }
 
   Proof {
-    earlier: if gap == 0 { :log_start } else { :neighbor(@inclusion(gap - 1)) },
-    later: if gap == @entries.size { :log_end } else { :neighbor(@inclusion(gap)) },
+    earlier: if gap == 0 { :log_start } else { :neighbor(@inclusion(gap - 1, size)) },
+    later: if gap == size { :log_end } else { :neighbor(@inclusion(gap, size)) },
   }
 }
 
-internal fn AuditLog.inclusion(self, index: Size) -> Inclusion {
-  require index < @entries.size
+internal fn AuditLog.inclusion(self, index: Size, size: Size) -> Inclusion {
+  require index < size <= @entries.size
   claim never panics
   claim terminates
   claim result.index == index and result.entry == @entries[index]
-  claim absence.is_authentic(result, @head())
+  claim absence.is_authentic(result, @head_at(size))
 
-  Inclusion { index, entry: @entries[index], path: @tree.path(index) }
+  Inclusion { index, entry: @entries[index], path: @tree.path_at(index, size) }
 }

@@ -1,5 +1,5 @@
 import ./absence { Verdict }
-import ./samples { at, day, entry_at, first_moment, last_moment, log_of, log_with, window }
+import ./samples { at, between, day, entry_at, first_moment, last_moment, log_of, log_with, window }
 
 expect AuditLog.new().head() == Head { size: 0, root: none }
 
@@ -102,3 +102,40 @@ test "the head at an earlier size is the one that the log gave then" {
 
 expect log_with(day()).head_at(8) fails BeyondLog { size: 7 }
 expect AuditLog.new().head_at(1 << 56) fails BeyondLog { size: 0 }
+
+fn audit_at(log: AuditLog, asked: Window, size: Size) -> Verdict {
+  proof = log.prove_empty_at(asked, size)
+  absence.check_proof(heads.skip_signature_check(log.head_at(size)), asked, proof)
+}
+
+test "entries that were appended since an earlier size don't count" {
+  log = log_with(day())
+  expect audit_at(log, between("14:00", "14:30"), each(0, 4)) == :empty_so_far
+  expect audit_at(log, between("14:00", "14:30"), 5) == :empty
+  expect audit_at(log, between("14:30", "15:30"), 4) == :empty_so_far
+  expect log.prove_empty_at(between("14:30", "15:30"), 5) fails NotEmpty { index: 4 }
+}
+
+test "there's no proof beyond the log's size, whether or not the window is empty" {
+  asked = between("14:00", each("14:30", "15:30"))
+  expect log_with(day()).prove_empty_at(asked, 8) fails BeyondLog { size: 7 }
+}
+
+test "the answer at an earlier size is the one that the log gave then" (
+  drawn: FewStamps,
+  start: u8,
+  length: u8,
+) {
+  stamps = drawn.map(stamp => Int(stamp % 64)).sorted()
+  asked = window(start % 64, start % 64 + length % 8)
+  log = log_of(stamps)
+  for size in 0..=stamps.size {
+    young = log_of(stamps[..size])
+    proof = young.prove_empty(asked) catch e {
+      expect log.prove_empty_at(asked, size) fails NotEmpty { index: e.index }
+      continue
+    }
+
+    expect log.prove_empty_at(asked, size) == proof
+  }
+}

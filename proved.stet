@@ -58,11 +58,13 @@ pub proof fn no_logged_entry_is_hidden(
   require heads.head_of(checked) == log.head()
   require index < log.entries.size, window.opens <= log.entries[index].time <= window.closes
   claim if absence.check_proof(checked, window, proof) returns _
-      and log.inclusion(index) returns hidden {
+      and log.inclusion(index, log.entries.size) returns hidden {
     has_collision(proof, hidden, log.entries.size)
   }
 
-  if log.inclusion(index) returns hidden { no_entry_is_hidden(checked, window, proof, hidden) }
+  if log.inclusion(index, log.entries.size) returns hidden {
+    no_entry_is_hidden(checked, window, proof, hidden)
+  }
 }
 
 // A neighbor that's accepted is the entry that the log has at that index.
@@ -71,11 +73,11 @@ pub proof fn neighbor_is_genuine(log: AuditLog, neighbor: Inclusion) {
 
   require absence.is_authentic(neighbor, log.head())
 
-  claim if log.inclusion(neighbor.index) returns real {
+  claim if log.inclusion(neighbor.index, size) returns real {
     neighbor.entry == log.entries[neighbor.index] or collides(neighbor, real, size)
   }
 
-  if log.inclusion(neighbor.index) returns real and not collides(neighbor, real, size) {
+  if log.inclusion(neighbor.index, size) returns real and not collides(neighbor, real, size) {
     inclusions_agree(neighbor, real, size, log.head().root)
   }
 }
@@ -109,7 +111,7 @@ proof fn included_neighbor_is_in_order(log: AuditLog, neighbor: Inclusion) {
   }
 
   if model.is_included(neighbor, head.size, head.root) and not collides_with_log(neighbor, log) {
-    inclusions_agree(log.inclusion(neighbor.index), neighbor, head.size, head.root)
+    inclusions_agree(log.inclusion(neighbor.index, head.size), neighbor, head.size, head.root)
   }
 }
 
@@ -170,7 +172,7 @@ spec fn has_collision(proof: Proof, other: Inclusion, size: Int) -> Bool {
 
 spec fn collides_with_log(neighbor: Inclusion, log: AuditLog) -> Bool {
   neighbor.index < log.entries.size
-    and collides(neighbor, log.inclusion(neighbor.index), log.entries.size)
+    and collides(neighbor, log.inclusion(neighbor.index, log.entries.size), log.entries.size)
 }
 
 spec fn collides(a: Inclusion, b: Inclusion, size: Int) -> Bool {

@@ -47,3 +47,5 @@ pub fn log_with(entries: [Entry]) -> AuditLog {
   for entry in entries { log.append(entry) }
   log
 }
+
+pub fn between(opens: Str, closes: Str) -> Window { Window.new(clock(opens), clock(closes)) }

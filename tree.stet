@@ -150,6 +150,28 @@ pub fn Tree.path(self, index: Int) -> List<Node> {
   path
 }
 
+// Returns the path that this leaf had when the tree had this size.
+pub fn Tree.path_at(self, index: Int, size: Int) -> List<Node> {
+  require 0 <= index < size <= @levels[0].size
+
+  if size == @levels[0].size { return @path(index) }  // This needs no hashing.
+
+  var path = List<Node>(), at = index, last = size - 1
+  var edge = @levels[0][last]
+  for level in @levels {
+    sibling = sibling_index(at)
+    if sibling <= last {
+      path.push(if sibling == last { edge } else { level[sibling] })
+    }
+
+    if last % 2 == 1 { edge = join(level[last - 1], edge) }
+    at /= 2
+    last /= 2
+  }
+
+  path
+}
+
 fn sibling_index(index: Int) -> Int {
   if index % 2 == 0 { index + 1 } else { index - 1 }
 }

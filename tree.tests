@@ -64,6 +64,15 @@ test "each entry's path places it at its own index and at no other" {
   }
 }
 
+test "a path at an earlier size is the one that the tree gave then" {
+  entries = List.filled_by(each(0..35), i => entry_at(i))
+  grown = tree_of(entries)
+  for size in 0..=entries.size {
+    then = tree_of(entries[..size])
+    for index in 0..size { expect grown.path_at(index, size) == then.path(index) }
+  }
+}
+
 type Damage = time | payload | hash | earliest | latest | too_short | too_long
 
 test "a changed entry or path isn't included" {
