@@ -5,6 +5,7 @@ pub module
 must only panic explicitly
 
 import ./absence { Entry, Inclusion, Proof, Window }
+import ./growth { GrowthProof }
 import ./heads { Head }
 import ./model
 import ./tree { Tree }
@@ -118,4 +119,19 @@ internal fn AuditLog.inclusion(self, index: Size, size: Size) -> Inclusion {
   claim absence.is_authentic(result, @head_at(size))
 
   Inclusion { index, entry: @entries[index], path: @tree.path_at(index, size) }
+}
+
+pub data Shrinks {}
+
+Shrinks is Shown {
+  fn text(self) -> Text { "a log can't grow to a smaller size" }
+}
+
+// Proves that the head at size `to` extends the one at size `from`.
+pub fn AuditLog.prove_growth(self, from: Size, to: Size) -> GrowthProof fails BeyondLog | Shrinks
+    uses nothing {
+  if max(from, to) > @entries.size { fail BeyondLog { size: @entries.size } }
+  if to < from { fail Shrinks {} }
+
+  GrowthProof { nodes: @tree.link(from, to) }
 }

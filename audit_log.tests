@@ -139,3 +139,10 @@ test "the answer at an earlier size is the one that the log gave then" (
     expect log.prove_empty_at(asked, size) == proof
   }
 }
+
+test "growth beyond the log's size fails with that size, even if it's also to a smaller one" {
+  (from, to) = each((4, 8), (8, 8), (8, 3), (9, 8))
+  expect log_with(day()).prove_growth(from, to) fails BeyondLog { size: 7 }
+}
+
+expect log_with(day()).prove_growth(5, 3) fails Shrinks {}

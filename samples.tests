@@ -2,6 +2,9 @@
 import time
 import ./absence { Entry, Window }
 import ./audit_log { AuditLog }
+import ./growth { GrowthProof }
+import ./heads { Head }
+import ./tree { Tree }
 
 pub fn at(seconds: Int) -> Moment { Moment.from_seconds(seconds) }
 
@@ -49,3 +52,19 @@ pub fn log_with(entries: [Entry]) -> AuditLog {
 }
 
 pub fn between(opens: Str, closes: Str) -> Window { Window.new(clock(opens), clock(closes)) }
+
+// A dishonest log. It makes its hashes and proofs correctly, over any entries in any order.
+pub type AnyLog { size: Size, tree: Tree }
+
+pub fn AnyLog.new(entries: [Entry]) -> AnyLog {
+  var log = AnyLog { size: entries.size, tree: Tree.new() }
+  for entry in entries { log.tree.push(tree.leaf(entry)) }
+  log
+}
+
+pub fn AnyLog.head(self) -> Head { Head { size: @size, root: @tree.root() } }
+
+// It has no nodes to offer if it has shrunk.
+pub fn AnyLog.growth_from(self, size: Size) -> GrowthProof {
+  GrowthProof { nodes: if size > @size { [] } else { @tree.link(size, @size) } }
+}

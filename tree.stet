@@ -172,6 +172,14 @@ pub fn Tree.path_at(self, index: Int, size: Int) -> List<Node> {
   path
 }
 
+// Returns the nodes of a growth proof between these sizes. growth.stet says what they are.
+pub fn Tree.link(self, from: Int, to: Int) -> List<Node> {
+  require 0 <= from <= to <= @levels[0].size
+
+  if from == 0 or from == to { return [] }
+  [@levels[0][from - 1]] + @path_at(from - 1, to)
+}
+
 fn sibling_index(index: Int) -> Int {
   if index % 2 == 0 { index + 1 } else { index - 1 }
 }

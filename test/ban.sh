@@ -72,6 +72,7 @@ refused 'unmet-trait: .*json.Json'
 sed -E '/^ *\/\//d; /^import /d; s/checked: Checked<Head>//' "$package"/*.stet |
   grep -E '\b(Checked|reveal|sealed)\b|^part ' > seal_lines
 diff - seal_lines <<END
+pub fn check_growth(earlier: Checked<Head>, later: Checked<Head>, proof: GrowthProof)
 pub sealed Checked
 pub fn check_signature(signed: SignedHead, key: PublicKey) -> Checked<Head> fails BadSignature
   Checked(signed.head)
