@@ -107,3 +107,35 @@ pub const short_key = """
 pub const ed25519_key = """
   MCowBQYDK2VwAyEAsTyfYE65P4J1Ir7a3Z9hdX6N0cBu1PgF+Cv5zaBILsE=
   """
+
+// Two keys of 2,048 bits with their private exponents, for tests that sign heads of their own. They
+// were made for these tests, and guard nothing.
+pub const signing_key = """
+  MIIBIjANBgkqhkiG9w0BAQEFAAOCAQ8AMIIBCgKCAQEAtnQ3+HU8zPxh0WBd7c/1auyweiXvYSKRPTNdzO4NvNrcMNpCzi/V
+  1DBS1BE0dhfYU0zWGjYTqu99UXHGb+E6QJldiahQgSqYutMUeshgQoTe6vvebM/uk9xELctb4/zTo9pINxWzO9a7U8UKaWqq
+  nm8GYL/vftHsxupAkbsn9b9Pf+UQJrYelweDizikhfmRllhLOv6otj2CWiTC7uLo8qYcezr6DDWxzrQF/3EWSf4c7HdpWTDJ
+  4pCy/S6qbtXqc126IsA1ydj3x+9dlVj7sKb8oIiY4pL6aE41jn0TCCW1QKByEsU7OU0TQD1+XQ2qosXlvn6lEDkdvFG6sHC9
+  awIDAQAB
+  """
+
+pub const signing_exponent = """
+  SZYV/N9L5mDkEs4LFB8LnFRZ2Onz4flPGp/c9QoOAF1E8W8WApLIawwSW/WUcwyq8u3KbEfjJs3wfSimH/l2xRcV4q8/yNil
+  QLRhTiQCrtFoFt3+l2RFlN0BonaiWRFfSnZ/KbhW0YuJgf+2c03SApREvkCrFzsThCZ2ZFBXjYUshGnRJz44mdvpZaaXZqKy
+  lVFheEFx4ikIuWvo2LC3hkOGqD5RYfbb+MtBDDm1ehNSH3z4X0qs5nidFF8ICbsGOMNgBCvUAcwKVRFHZlDoaJQxcRDi5ijU
+  4Q0vpI5kU3IS+KGz6KKtsZ5SPJtYj57cbdWejE3Jg5w9XlW7GciSAQ==
+  """
+
+pub const stranger_key = """
+  MIIBIjANBgkqhkiG9w0BAQEFAAOCAQ8AMIIBCgKCAQEAt2wsd7i2wrefUgjFLHAj8q/MiWuGqoTNRxqN9H5GKoTiwN2/AXn3
+  TW5HjKW7SxfDP6SOuZFTFslVAOYyXRsgbcrcfV/sNMKjyn6/Obo4Jv5VvAA/Ew4v4wqsjQX3Qf9zX2rvtYUe6WSlpY/RDGs/
+  v4QN4fN81Ucj7DLZgtYegF3MsdVcsI9qZ6X3gCdy9RTMoV/gevZdp9K8B99KZTjaXVBvJmspXcQugMr2s8HV3A0F99hn6x3r
+  5jC1gu9Jm7MyEn5YIBVtOz3pnEJkPtLTKiMuv/7lBj1z2u0/ixYtqcd964/3E5vqiGqYgwbB0kkTeJ0NYOEmJQO9Nt1O+BMk
+  VwIDAQAB
+  """
+
+pub const stranger_exponent = """
+  OliHoKG6SSA95stxZRxa4wT27DOvB6js35Rb2Y0dZsMUmkMvUhnpB9FvoxbJCC8L5b/DwtWud44dowaWuLU7UJF6J8uOiI3t
+  qik9TPCmkgjPXtk5NyeJJhCsKMPgDjdjDNQoYjZxSc7BPnQMDIZFJfesrtZUPEe/7o+STyMrWqtxeOrVefFLAk9GUREYQ6fM
+  uAt/4NHKx+LEB2KOzAtuEYzxoODmh2FWaR+H6IotKe1PM9BdzwU4clUKaaEjPSVUzalRh+R2Efu8/ExUyLql0Oe/0NDvynXl
+  RlUnZ+ttSUmj44PC4/BLRVzCUnDcFvzY4mekqWOOpNkjTetU3nvl8Q==
+  """

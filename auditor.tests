@@ -1,0 +1,102 @@
+import big { Nat }
+import codec
+import json
+import sha256 { sha256 }
+import ./absence { Entry }
+import ./samples { AnyLog, between, clock, day, event, log_with }
+import ./vectors { decoded, key_of, signing_exponent, signing_key }
+
+// Signs as RFC 8017 does. The modulus of a 2,048-bit key is always at this place in its DER.
+fn sign(head: Head, key: Str = signing_key, exponent: Str = signing_exponent) -> SignedHead {
+  header = "3031300d060960864801650304020105000420"
+  hex = "0001{"ff".repeat(202)}00{header}{codec.hex(sha256(head.bytes_to_sign()))}"
+  block = Nat.from_bytes(codec.from_hex(hex) else panic("not hex"))
+  modulus = Nat.from_bytes(decoded(key)[33..289])
+  number = big.pow_mod(block, Nat.from_bytes(decoded(exponent)), modulus) else panic("no modulus")
+  SignedHead { head, signature: number.padded_bytes(256) else panic("too large") }
+}
+
+fn signed_at(size: Size) -> SignedHead { sign(log_with(day()).head_at(size)) }
+
+fn auditor_at(size: Size) -> Auditor { Auditor.new(key_of(signing_key), signed_at(size)) }
+
+// The log signs these entries, and offers its proof from the size that the auditor holds.
+fn Auditor.offer(edit self, entries: [Entry]) {
+  log = AnyLog.new(entries)
+  @follow(sign(log.head()), log.growth_from(@signed.head.size))
+}
+
+test "an auditor follows a log from its empty head, and checks windows against the newest" {
+  var auditor = auditor_at(0)
+  asked = between("14:00", "14:30")
+  for size in 0..=7 {
+    log = log_with(day()[..size])
+    auditor.offer(log.entries)
+    expect auditor.signed == signed_at(size)
+    expect auditor.check_proof(asked, log.prove_empty(asked))
+      == if size < 5 { Verdict.empty_so_far } else { Verdict.empty }
+  }
+}
+
+test "a log that drops an entry can't get its window called empty" {
+  var auditor = auditor_at(4)
+  dishonest = log_with(day()[..3] + day()[4..])
+  expect auditor.follow(sign(dishonest.head()), dishonest.prove_growth(4, 6)) fails :not_linked
+  expect auditor.signed == signed_at(4)
+
+  lunch = between("12:30", "13:30")
+  expect auditor.check_proof(lunch, dishonest.prove_empty(lunch)) fails :not_included
+
+  auditor.follow(signed_at(7), log_with(day()).prove_growth(4, 7))
+  expect auditor.signed == signed_at(7)
+}
+
+test "nor can it add one to a window that was called empty" {
+  var auditor = auditor_at(5)
+  five = day()[..5]
+  asked = between("14:00", "14:30")
+  proof = log_with(five).prove_empty(asked)
+  expect auditor.check_proof(asked, proof) == :empty
+
+  just_before = Entry { time: clock("15:00") - 1us, payload: ['x'] }
+  expect auditor.offer(five + [event("x", "14:15")]) fails :out_of_order
+  expect auditor.offer(day() + [event("x", "14:15")]) fails :out_of_order
+  expect auditor.offer(five + [just_before]) fails :out_of_order
+  expect auditor.signed == signed_at(5)
+  expect auditor.check_proof(asked, proof) == :empty
+
+  auditor.offer(five + [event("x", "15:00")])
+  expect auditor.signed.head.size == 6
+}
+
+test "an older head and a fork are refused, and the same head is accepted" {
+  var auditor = auditor_at(4)
+  log = log_with(day())
+  forked = sign(log_with(day()[..3] + [event("z", "13:00")]).head())
+  proof = log.prove_growth(each(3, 4), 4)
+  expect auditor.follow(signed_at(3), proof) fails :older
+  expect auditor.follow(forked, proof) fails :fork
+  expect auditor.signed == signed_at(4)
+
+  auditor.follow(signed_at(4), log.prove_growth(4, 4))
+  expect auditor.signed == signed_at(4)
+}
+
+test "another key's head is refused for its signature, whether or not it has grown" {
+  var auditor = auditor_at(4)
+  log = log_with(day())
+  foreign = sign(log.head_at(each(3, 4, 7)), vectors.stranger_key, vectors.stranger_exponent)
+  expect Auditor.new(key_of(vectors.stranger_key), foreign).signed == foreign
+  expect auditor.follow(foreign, log.prove_growth(4, 7)) fails BadSignature {}
+  expect auditor.signed == signed_at(4)
+}
+
+test "a new auditor starts from the saved head, unless that was changed" {
+  saved = json.encode(auditor_at(4).signed)
+  var auditor = Auditor.new(key_of(signing_key), json.decode<SignedHead>(saved))
+  auditor.follow(signed_at(7), log_with(day()).prove_growth(4, 7))
+  expect auditor.signed == signed_at(7)
+
+  changed = json.decode<SignedHead>(saved.replace(`"size":4`, `"size":5`))
+  expect Auditor.new(key_of(signing_key), changed) fails BadSignature {}
+}
