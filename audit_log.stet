@@ -6,7 +6,7 @@ must only panic explicitly
 
 import ./absence { Entry, Inclusion, Proof, Window }
 import ./growth { GrowthProof }
-import ./heads { Head }
+import ./heads { Head, Node }
 import ./model
 import ./tree { Tree }
 
@@ -15,6 +15,8 @@ pub type AuditLog { pub readonly entries: List<Entry>, tree: Tree }
   claim @tree.leaves().size == @entries.size
     and every i, entry in @entries { @tree.leaves()[i] == model.leaf(entry) }
   claim every method { (old @entries).is_prefix_of(@entries) }
+
+pub spec fn AuditLog.leaves(self) -> [Node] { @tree.leaves() }
 
 pub fn AuditLog.new() -> AuditLog uses nothing {
   claim result.entries.is_empty()
@@ -64,6 +66,16 @@ BeyondLog is Shown {
 
 // Returns the head that the log had at this size.
 pub fn AuditLog.head_at(self, size: Size) -> Head fails BeyondLog uses nothing {
+  claim never panics
+  claim terminates
+  claim fails == (size > @entries.size)
+  claim if fails BeyondLog { size: actual } { actual == @entries.size }
+  claim if succeeds {
+    result.size == size and result.root == model.root_of(@leaves()[..size])
+  }
+
+  claim if succeeds and size == @entries.size { result == @head() }
+
   if size > @entries.size { fail BeyondLog { size: @entries.size } }
 
   Head { size, root: @tree.root_at(size) }
@@ -93,6 +105,16 @@ pub fn AuditLog.prove_empty(self, window: Window) -> Proof fails NotEmpty uses n
 // Answers as `prove_empty` did when the log had this size, so later entries don't count.
 pub fn AuditLog.prove_empty_at(self, window: Window, size: Size) -> Proof fails BeyondLog | NotEmpty
     uses nothing {
+  claim never panics
+  claim terminates
+  claim (fails BeyondLog) == (size > @entries.size)
+  claim if fails BeyondLog { size: actual } { actual == @entries.size }
+  claim if size <= @entries.size {
+    fails == @entries[..size].any(entry => window.opens <= entry.time <= window.closes)
+  }
+
+  claim if succeeds { absence.is_valid(result, @head_at(size), window) }
+
   if size > @entries.size { fail BeyondLog { size: @entries.size } }
 
   @bracket(window, size)
@@ -116,6 +138,7 @@ internal fn AuditLog.inclusion(self, index: Size, size: Size) -> Inclusion {
   claim never panics
   claim terminates
   claim result.index == index and result.entry == @entries[index]
+  claim result.path == model.path_of(@leaves()[..size], index)
   claim absence.is_authentic(result, @head_at(size))
 
   Inclusion { index, entry: @entries[index], path: @tree.path_at(index, size) }

@@ -112,15 +112,33 @@ pub spec fn is_tree(levels: [List<Node>]) -> Bool {
     and every height in 1..levels.size { pairs_up(levels[height - 1], levels[height]) }
 }
 
-// The siblings on the way up from the node at this height and index.
-pub spec fn path_from(levels: [List<Node>], height: Int, index: Int) -> [Node] {
-  require 0 <= height, 0 <= index
-  decreases levels.size - height
+pub spec fn level_above(level: [Node]) -> [Node] {
+  opaque
 
-  if height >= levels.size { return [] }
+  claim result.size == (level.size + 1) / 2
+  claim every i in 0..result.size { result[i] == parent(level, i) }
+
+  range_list(0, (level.size + 1) / 2).map(i => parent(level, i))
+}
+
+// The root of the tree over these nodes.
+pub spec fn root_of(level: [Node]) -> Node? {
+  decreases level.size
+  claim (result is none) == (level.size == 0)
+
+  if level.size == 0 { return none }
+  if level.size == 1 { level[0] } else { root_of(level_above(level)) }
+}
+
+// The siblings on the way up from the node at this index, in the tree over these nodes.
+pub spec fn path_of(level: [Node], index: Int) -> [Node] {
+  require 0 <= index
+  decreases level.size
+
+  if level.size <= 1 { return [] }
   sibling = if index % 2 == 0 { index + 1 } else { index - 1 }
-  rest = path_from(levels, height + 1, index / 2)
-  if sibling < levels[height].size { [levels[height][sibling]] + rest } else { rest }
+  rest = path_of(level_above(level), index / 2)
+  if sibling < level.size { [level[sibling]] + rest } else { rest }
 }
 
 // No node reaches past the start of the next.

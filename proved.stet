@@ -2,7 +2,7 @@
 
 import json
 import ./absence { Inclusion, Proof, Verdict, Window }
-import ./audit_log { AuditLog }
+import ./audit_log { AuditLog, NotEmpty }
 import ./binding_lemmas { inclusions_agree }
 import ./heads { Checked, Head, PublicKey, SignedHead }
 import ./model
@@ -134,6 +134,21 @@ pub proof fn empty_verdict_is_final(
   if absence.is_valid(proof, log.head(), window) and proof.later is :neighbor(later) {
     neighbor_is_genuine(log, later)
   }
+}
+
+// What a log gives for an earlier size is exactly what it gave at that size.
+pub proof fn past_is_unchanged(log: AuditLog, grown: AuditLog, window: Window) {
+  spec size = log.entries.size
+
+  require log.entries.is_prefix_of(grown.entries)
+
+  claim grown.head_at(size) == log.head()
+  claim if log.prove_empty(window) returns proof { grown.prove_empty_at(window, size) == proof }
+  claim if log.prove_empty(window) fails NotEmpty { index } {
+    grown.prove_empty_at(window, size) fails NotEmpty { index: found } and found == index
+  }
+
+  prove grown.leaves()[..size] == log.leaves()
 }
 
 // No two heads have the same bytes to sign.

@@ -6,7 +6,7 @@
 
 import sha256 { sha256 }
 import ./model
-import ./tree_lemmas
+import ./tree_lemmas { is_past_level }
 
 pub data Entry { time: Moment, payload: List<u8> }
 
@@ -61,7 +61,9 @@ pub fn Tree.new() -> Tree {
 
 pub fn Tree.root(self) -> Node? {
   claim (result is none) == (@leaves().size == 0)
+  claim result == model.root_of(@leaves())
 
+  proof tree_lemmas.top_is_root(@levels, 0)
   try @levels[@levels.size - 1].first()
 }
 
@@ -69,13 +71,20 @@ pub fn Tree.root(self) -> Node? {
 // since, so this hashes at most once for each.
 pub fn Tree.root_at(self, size: Int) -> Node? {
   require 0 <= size <= @levels[0].size
+  claim result == model.root_of(@leaves()[..size])
 
   if size == 0 { return none }
   var last = size - 1
   var edge = @levels[0][last]
-  for level in @levels {
+  spec var past = @leaves()[..size]
+  for height, level in @levels {
+    invariant is_past_level(past, @levels, height) and past.size == last + 1 and past[last] == edge
+    invariant model.root_of(past) == model.root_of(@leaves()[..size])
+
     if last % 2 == 1 { edge = join(level[last - 1], edge) }
     last /= 2
+    proof tree_lemmas.past_level_rises(past, @levels, height)
+    spec past = model.level_above(past)
   }
 
   edge
@@ -127,21 +136,20 @@ fn parent(level: [Node], index: Int) -> Node {
 // Returns the siblings on the way up from the leaf at this index, lowest first.
 pub fn Tree.path(self, index: Int) -> List<Node> {
   require 0 <= index < @levels[0].size
-  claim model.climb(@leaves()[index], index, @leaves().size, result) == @root()
-  claim if model.is_sorted(@leaves()) {
-    model.is_divided_at(@leaves()[index].earliest, index, @leaves().size, result)
-  }
-
-  proof {
-    tree_lemmas.path_reaches_root(@levels, 0, index)
-    if model.is_sorted(@leaves()) {
-      tree_lemmas.path_is_in_order(@levels, 0, index, @leaves()[index].earliest)
-    }
-  }
+  claim result == model.path_of(@leaves(), index)
 
   var path = List<Node>(), at = index
   for height, level in @levels {
-    invariant path + model.path_from(@levels, height, at) == model.path_from(@levels, 0, index)
+    invariant if height < @levels.size {
+      0 <= at < @levels[height].size
+        and path + model.path_of(@levels[height], at) == model.path_of(@leaves(), index)
+    } else {
+      path == model.path_of(@leaves(), index)
+    }
+
+    proof {
+      if height + 1 < @levels.size { tree_lemmas.next_level_is_above(@levels, height) }
+    }
 
     if level.get(sibling_index(at)) is some(sibling) { path.push(sibling) }
     at /= 2
@@ -153,12 +161,29 @@ pub fn Tree.path(self, index: Int) -> List<Node> {
 // Returns the path that this leaf had when the tree had this size.
 pub fn Tree.path_at(self, index: Int, size: Int) -> List<Node> {
   require 0 <= index < size <= @levels[0].size
+  claim result == model.path_of(@leaves()[..size], index)
+  claim model.climb(@leaves()[index], index, size, result) == model.root_of(@leaves()[..size])
+  claim if model.is_sorted(@leaves()) {
+    model.is_divided_at(@leaves()[index].earliest, index, size, result)
+  }
+
+  proof {
+    tree_lemmas.path_reaches_root(@leaves()[..size], index)
+    if model.is_sorted(@leaves()) {
+      tree_lemmas.path_is_in_order(@leaves()[..size], index, @leaves()[index].earliest)
+    }
+  }
 
   if size == @levels[0].size { return @path(index) }  // This needs no hashing.
 
   var path = List<Node>(), at = index, last = size - 1
   var edge = @levels[0][last]
-  for level in @levels {
+  spec var past = @leaves()[..size]
+  for height, level in @levels {
+    invariant is_past_level(past, @levels, height) and past.size == last + 1 and past[last] == edge
+    invariant 0 <= at <= last
+    invariant path + model.path_of(past, at) == model.path_of(@leaves()[..size], index)
+
     sibling = sibling_index(at)
     if sibling <= last {
       path.push(if sibling == last { edge } else { level[sibling] })
@@ -167,6 +192,8 @@ pub fn Tree.path_at(self, index: Int, size: Int) -> List<Node> {
     if last % 2 == 1 { edge = join(level[last - 1], edge) }
     at /= 2
     last /= 2
+    proof tree_lemmas.past_level_rises(past, @levels, height)
+    spec past = model.level_above(past)
   }
 
   path

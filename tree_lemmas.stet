@@ -1,24 +1,53 @@
-// Why the paths that a tree gives out are accepted.
+// Why a tree's roots and paths are those of its leaves, and why those paths are accepted.
 
-import ./model { climb, is_divided_at, is_sorted, is_tree, pairs_up, path_from }
+import ./model { climb, is_divided_at, is_sorted, is_tree, level_above, path_of, root_of }
 import ./tree { Node }
 
-pub proof fn path_reaches_root(levels: [List<Node>], height: Int, index: Int) {
-  require is_tree(levels), 0 <= height < levels.size, 0 <= index < levels[height].size
-  decreases levels.size - height
-  claim levels[levels.size - 1].size == 1
-  claim climb(levels[height][index], index, levels[height].size, path_from(levels, height, index))
-    == levels[levels.size - 1][0]
-
-  if height + 1 < levels.size { path_reaches_root(levels, height + 1, index / 2) }
+pub proof fn next_level_is_above(levels: [List<Node>], height: Int) {
+  require is_tree(levels), 0 <= height < levels.size - 1
+  claim levels[height].size > 1 and levels[height + 1] == level_above(levels[height])
 }
 
-pub proof fn path_is_in_order(levels: [List<Node>], height: Int, index: Int, time: Moment) {
-  require is_tree(levels), 0 <= height < levels.size, 0 <= index < levels[height].size
-  require is_sorted(levels[height])
-  require levels[height][index].earliest <= time <= levels[height][index].latest
+pub proof fn top_is_root(levels: [List<Node>], height: Int) {
+  require is_tree(levels), 0 <= height < levels.size
   decreases levels.size - height
-  claim is_divided_at(time, index, levels[height].size, path_from(levels, height, index))
+  claim root_of(levels[height]) == root_of(levels[levels.size - 1])
 
-  if height + 1 < levels.size { path_is_in_order(levels, height + 1, index / 2, time) }
+  if height + 1 < levels.size {
+    next_level_is_above(levels, height)
+    top_is_root(levels, height + 1)
+  }
+}
+
+// `past` could be this level as it was at an earlier size, since only its last node differs. Above
+// the top, there's just the root.
+pub spec fn is_past_level(past: [Node], levels: [List<Node>], height: Int) -> Bool {
+  if not (0 <= height < levels.size) { return past.size == 1 }
+  1 <= past.size <= levels[height].size
+    and every i in 0..past.size - 1 { past[i] == levels[height][i] }
+}
+
+pub proof fn past_level_rises(past: [Node], levels: [List<Node>], height: Int) {
+  require is_tree(levels), 0 <= height < levels.size, is_past_level(past, levels, height)
+  claim is_past_level(level_above(past), levels, height + 1)
+  claim if past.size == 1 { level_above(past) == past }
+
+  if height + 1 < levels.size { next_level_is_above(levels, height) }
+}
+
+pub proof fn path_reaches_root(level: [Node], index: Int) {
+  require 0 <= index < level.size
+  decreases level.size
+  claim climb(level[index], index, level.size, path_of(level, index)) == root_of(level)
+
+  if level.size > 1 { path_reaches_root(level_above(level), index / 2) }
+}
+
+pub proof fn path_is_in_order(level: [Node], index: Int, time: Moment) {
+  require 0 <= index < level.size, is_sorted(level)
+  require level[index].earliest <= time <= level[index].latest
+  decreases level.size
+  claim is_divided_at(time, index, level.size, path_of(level, index))
+
+  if level.size > 1 { path_is_in_order(level_above(level), index / 2, time) }
 }
