@@ -153,6 +153,13 @@ Shrinks is Shown {
 // Proves that the head at size `to` extends the one at size `from`.
 pub fn AuditLog.prove_growth(self, from: Size, to: Size) -> GrowthProof fails BeyondLog | Shrinks
     uses nothing {
+  claim never panics
+  claim terminates
+  claim succeeds == (from <= to <= @entries.size)
+  claim (fails BeyondLog) == (from > @entries.size or to > @entries.size)
+  claim if fails BeyondLog { size } { size == @entries.size }
+  claim if succeeds { growth.is_valid(result, @head_at(from), @head_at(to)) }
+
   if max(from, to) > @entries.size { fail BeyondLog { size: @entries.size } }
   if to < from { fail Shrinks {} }
 

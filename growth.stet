@@ -8,6 +8,7 @@ must only panic explicitly
 
 import json { Json }
 import ./heads { Checked, Head, Node }
+import ./model
 import ./tree
 
 // The leaf of the earlier head's last entry, and then that leaf's path under the later head. The
@@ -33,6 +34,17 @@ GrowthRefusal is Shown {
 // refusal above that applies. Both heads have to have been checked with the same log's key.
 pub fn check_growth(earlier: Checked<Head>, later: Checked<Head>, proof: GrowthProof)
     fails GrowthRefusal uses nothing {
+  spec before = heads.head_of(earlier)
+  spec after = heads.head_of(later)
+
+  claim never panics
+  claim terminates
+  claim succeeds == is_valid(proof, before, after)
+  claim (fails :older) == (after.size < before.size)
+  claim (fails :fork) == (after.size == before.size and after != before)
+  claim (fails :out_of_order)
+    == (is_linked(proof, before, after) and not is_in_order(proof, before, after))
+
   from = heads.head_of(earlier)
   to = heads.head_of(later)
   if to.size < from.size { fail :older }
@@ -48,20 +60,39 @@ pub fn check_growth(earlier: Checked<Head>, later: Checked<Head>, proof: GrowthP
 // Climbs to both roots at once. The sizes decide which side each sibling is on, and how many there
 // are, so the proof has no say in either.
 fn check_link(old_size: Size, old_root: Node, to: Head, nodes: [Node]) fails GrowthRefusal {
+  spec last = old_size - 1
+  spec is_link = model.links(nodes, old_size, old_root, to.size, to.root)
+
   require 0 < old_size < to.size
+  claim if not is_link {
+    fails :not_linked
+  } else if model.is_followed_from(old_root.latest, last, to.size, nodes[1..]) {
+    succeeds
+  } else {
+    fails :out_of_order
+  }
 
   var old_node = nodes.first() else fail :not_linked
   var new_node = old_node
   var at = old_size - 1
   var width: Int = to.size
   var used = 1
-  var is_in_order = true
+  var is_ordered = true
   while width > 1 {
+    invariant 0 <= at < width and 1 <= used <= nodes.size
+    invariant model.climb(new_node, at, width, nodes[used..])
+      == model.climb(nodes[0], last, to.size, nodes[1..])
+    invariant model.climb(old_node, at, at + 1, model.left_siblings(at, width, nodes[used..]))
+      == model.climb(nodes[0], last, old_size, model.left_siblings(last, to.size, nodes[1..]))
+    invariant model.is_followed_from(old_root.latest, last, to.size, nodes[1..])
+      == (is_ordered and model.is_followed_from(old_root.latest, at, width, nodes[used..]))
+    decreases width
+
     if at % 2 == 1 or at + 1 < width {
       sibling = nodes.get(used) else fail :not_linked
       used += 1
       if at % 2 == 0 {
-        if sibling.earliest < old_root.latest { is_in_order = false }
+        if sibling.earliest < old_root.latest { is_ordered = false }
         new_node = tree.join(new_node, sibling)
       } else {
         old_node = tree.join(sibling, old_node)
@@ -75,5 +106,24 @@ fn check_link(old_size: Size, old_root: Node, to: Head, nodes: [Node]) fails Gro
 
   // Until both roots match, the stamps are only the sender's word, and mustn't accuse the log.
   if used < nodes.size or old_node != old_root or to.root != new_node { fail :not_linked }
-  if not is_in_order { fail :out_of_order }
+  if not is_ordered { fail :out_of_order }
+}
+
+// The proofs that the checker accepts. proved.stet shows that none of them lets a log do more than
+// grow.
+pub spec fn is_valid(proof: GrowthProof, from: Head, to: Head) -> Bool {
+  is_linked(proof, from, to) and is_in_order(proof, from, to)
+}
+
+pub spec fn is_linked(proof: GrowthProof, from: Head, to: Head) -> Bool {
+  if from.size == 0 or from == to { return proof.nodes.size == 0 }
+  from.size < to.size and model.links(proof.nodes, from.size, from.root, to.size, to.root)
+}
+
+pub spec fn is_in_order(proof: GrowthProof, from: Head, to: Head) -> Bool {
+  if from.root is some(root) and proof.nodes.size > 0 {
+    model.is_followed_from(root.latest, from.size - 1, to.size, proof.nodes[1..])
+  } else {
+    true
+  }
 }

@@ -77,6 +77,42 @@ pub spec fn is_divided_at(time: Moment, index: Int, width: Int, path: [Node]) ->
     and is_divided_at(time, index / 2, (width + 1) / 2, path[1..])
 }
 
+// Along that path, no sibling on the right is earlier than `time`.
+pub spec fn is_followed_from(time: Moment, index: Int, width: Int, path: [Node]) -> Bool {
+  decreases width
+
+  if width <= 1 or path.size == 0 { return true }
+  if index % 2 == 0 and index + 1 == width {
+    return is_followed_from(time, index / 2, (width + 1) / 2, path)
+  }
+
+  (index % 2 == 1 or time <= path[0].earliest)
+    and is_followed_from(time, index / 2, (width + 1) / 2, path[1..])
+}
+
+// That path's siblings on the left. They're the whole path in a tree that ends at `index`.
+pub spec fn left_siblings(index: Int, width: Int, path: [Node]) -> [Node] {
+  decreases width
+  claim if index == 0 { result.size == 0 }
+
+  if width <= 1 or path.size == 0 { return [] }
+  if index % 2 == 0 and index + 1 == width {
+    return left_siblings(index / 2, (width + 1) / 2, path)
+  }
+
+  rest = left_siblings(index / 2, (width + 1) / 2, path[1..])
+  if index % 2 == 0 { rest } else { [path[0]] + rest }
+}
+
+// The nodes are a leaf and its path, which place it last under the old root, and after the same
+// siblings under the new one.
+pub spec fn links(nodes: [Node], old_size: Int, old_root: Node?, size: Int, root: Node?) -> Bool {
+  last = old_size - 1
+  nodes.size > 0
+    and climb(nodes[0], last, old_size, left_siblings(last, size, nodes[1..])) == old_root
+    and climb(nodes[0], last, size, nodes[1..]) == root
+}
+
 // The entry is at that index of the tree that has this size and root.
 pub spec fn is_included(inclusion: Inclusion, size: Int, root: Node?) -> Bool {
   inclusion.index < size

@@ -4,6 +4,7 @@ import json
 import ./absence { Inclusion, Proof, Verdict, Window }
 import ./audit_log { AuditLog, NotEmpty }
 import ./binding_lemmas { inclusions_agree }
+import ./growth { GrowthProof }
 import ./heads { Checked, Head, PublicKey, SignedHead }
 import ./model
 import ./rsa_lemmas
@@ -151,6 +152,20 @@ pub proof fn past_is_unchanged(log: AuditLog, grown: AuditLog, window: Window) {
   prove grown.leaves()[..size] == log.leaves()
 }
 
+// An honest log's growth proof is accepted, between any two of its sizes.
+pub fn honest_growth_is_accepted(log: AuditLog, earlier: Checked<Head>, later: Checked<Head>) {
+  require is_head_of(log, heads.head_of(earlier)), is_head_of(log, heads.head_of(later))
+  claim succeeds == (heads.head_of(earlier).size <= heads.head_of(later).size)
+
+  proof = log.prove_growth(heads.head_of(earlier).size, heads.head_of(later).size)
+  growth.check_growth(earlier, later, proof)
+}
+
+// The log has this head now, or had it at an earlier size.
+fn is_head_of(log: AuditLog, head: Head) -> Bool {
+  (log.head_at(head.size) catch _ { return false }) == head
+}
+
 // No two heads have the same bytes to sign.
 pub proof fn heads_are_signed_apart(a: Head, b: Head) {
   claim if a.bytes_to_sign() == b.bytes_to_sign() { a == b }
@@ -172,12 +187,23 @@ pub proof fn answer_survives_json(signed: SignedHead, proof: Proof) {
   claim json.try_decode<Proof>(json.encode(proof)) == proof
 }
 
+pub proof fn growth_survives_json(proof: GrowthProof) {
+  claim json.try_decode<GrowthProof>(json.encode(proof)) == proof
+}
+
 // No JSON that a server sends can crash or hang the auditor.
 pub fn any_json_can_be_read(head_json: [u8], proof_json: [u8]) -> (SignedHead, Proof) {
   claim never panics
   claim terminates
 
   (json.decode<SignedHead>(head_json), json.decode<Proof>(proof_json))
+}
+
+pub fn any_growth_json_can_be_read(proof_json: [u8]) -> GrowthProof {
+  claim never panics
+  claim terminates
+
+  json.decode<GrowthProof>(proof_json)
 }
 
 spec fn has_collision(proof: Proof, other: Inclusion, size: Int) -> Bool {

@@ -201,9 +201,29 @@ pub fn Tree.path_at(self, index: Int, size: Int) -> List<Node> {
 
 // Returns the nodes of a growth proof between these sizes. growth.stet says what they are.
 pub fn Tree.link(self, from: Int, to: Int) -> List<Node> {
+  spec old_root = model.root_of(@leaves()[..from])
+
   require 0 <= from <= to <= @levels[0].size
+  claim if from == 0 or from == to {
+    result.size == 0
+  } else {
+    model.links(result, from, old_root, to, model.root_of(@leaves()[..to]))
+  }
+
+  claim if model.is_sorted(@leaves()) and old_root is some(root) and from < to {
+    model.is_followed_from(root.latest, from - 1, to, result[1..])
+  }
 
   if from == 0 or from == to { return [] }
+  proof {
+    tree_lemmas.left_siblings_are_old_path(@leaves()[..from], @leaves()[..to])
+    tree_lemmas.path_reaches_root(@leaves()[..from], from - 1)
+    if model.is_sorted(@leaves()) and old_root is some(root) {
+      tree_lemmas.root_ends_with_last(@leaves()[..from])
+      tree_lemmas.path_is_followed(@leaves()[..to], from - 1, root.latest)
+    }
+  }
+
   [@levels[0][from - 1]] + @path_at(from - 1, to)
 }
 

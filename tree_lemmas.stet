@@ -1,6 +1,9 @@
 // Why a tree's roots and paths are those of its leaves, and why those paths are accepted.
 
-import ./model { climb, is_divided_at, is_sorted, is_tree, level_above, path_of, root_of }
+import ./model {
+  climb, is_divided_at, is_followed_from, is_sorted, is_tree, left_siblings, level_above, path_of,
+  root_of,
+}
 import ./tree { Node }
 
 pub proof fn next_level_is_above(levels: [List<Node>], height: Int) {
@@ -50,4 +53,34 @@ pub proof fn path_is_in_order(level: [Node], index: Int, time: Moment) {
   claim is_divided_at(time, index, level.size, path_of(level, index))
 
   if level.size > 1 { path_is_in_order(level_above(level), index / 2, time) }
+}
+
+// The nodes to the left of a past level's last one are complete, so they haven't changed since.
+pub proof fn left_siblings_are_old_path(past: [Node], level: [Node]) {
+  spec last = past.size - 1
+
+  require 1 <= past.size <= level.size, every i in 0..last { past[i] == level[i] }
+  decreases level.size
+
+  claim left_siblings(last, level.size, path_of(level, last)) == path_of(past, last)
+
+  if past.size > 1 {
+    left_siblings_are_old_path(level_above(past), level_above(level))
+  }
+}
+
+pub proof fn root_ends_with_last(level: [Node]) {
+  require level.size > 0, is_sorted(level)
+  decreases level.size
+  claim root_of(level)?.latest == level[level.size - 1].latest
+
+  if level.size > 1 { root_ends_with_last(level_above(level)) }
+}
+
+pub proof fn path_is_followed(level: [Node], index: Int, time: Moment) {
+  require 0 <= index < level.size, is_sorted(level), time <= level[index].latest
+  decreases level.size
+  claim is_followed_from(time, index, level.size, path_of(level, index))
+
+  if level.size > 1 { path_is_followed(level_above(level), index / 2, time) }
 }
