@@ -11,9 +11,23 @@ import ./heads { BadSignature, Checked, Head, PublicKey, SignedHead }
 // To carry on after a restart, save `signed` and pass it to `new`. An Auditor has no format of its
 // own, since reading one would skip the signature check.
 pub type Auditor { key: PublicKey, pub readonly signed: SignedHead, checked: Checked<Head> }
+  claim @key.verifies(@signed.head.bytes_to_sign(), @signed.signature)
+  claim heads.head_of(@checked) == @signed.head
+  claim every method { identical(@key, old @key) }
+  claim every method {
+    @signed == old @signed
+      or any proof: GrowthProof { growth.is_valid(proof, (old @signed).head, @signed.head) }
+  }
 
 pub fn Auditor.new(take key: PublicKey, take signed: SignedHead) -> Auditor fails BadSignature
     uses nothing {
+  claim never panics
+  claim terminates
+  claim succeeds == (old key).verifies((old signed).head.bytes_to_sign(), (old signed).signature)
+  claim if succeeds {
+    identical(result.key, old key) and result.signed == old signed
+  }
+
   checked = heads.check_signature(signed, key)
   Auditor { key, signed, checked }
 }
@@ -21,6 +35,17 @@ pub fn Auditor.new(take key: PublicKey, take signed: SignedHead) -> Auditor fail
 // Moves to this head if its signature passes, and then its growth. A refusal changes nothing.
 pub fn Auditor.follow(edit self, take signed: SignedHead, proof: GrowthProof)
     fails BadSignature | GrowthRefusal uses nothing {
+  spec offered = old signed
+  spec held = (old @signed).head
+  spec is_signed = (old @key).verifies(offered.head.bytes_to_sign(), offered.signature)
+
+  claim never panics
+  claim terminates
+  claim (fails BadSignature) == not is_signed
+  claim succeeds == (is_signed and growth.is_valid(proof, held, offered.head))
+  claim if fails GrowthRefusal(refusal) { refusal == growth.refusal_of(proof, held, offered.head) }
+  claim if succeeds { @signed == offered } else { identical(self, old self) }
+
   checked = heads.check_signature(signed, @key)
   growth.check_growth(@checked, checked, proof)
   @signed = signed
@@ -30,5 +55,10 @@ pub fn Auditor.follow(edit self, take signed: SignedHead, proof: GrowthProof)
 // Checks a window's proof against the head that the auditor holds.
 pub fn Auditor.check_proof(self, window: Window, proof: Proof) -> Verdict fails Refusal
     uses nothing {
+  claim never panics
+  claim terminates
+  claim succeeds == absence.is_valid(proof, @signed.head, window)
+  claim if succeeds { (result is :empty_so_far) == (proof.later is :log_end) }
+
   absence.check_proof(@checked, window, proof)
 }

@@ -34,16 +34,12 @@ GrowthRefusal is Shown {
 // refusal above that applies. Both heads have to have been checked with the same log's key.
 pub fn check_growth(earlier: Checked<Head>, later: Checked<Head>, proof: GrowthProof)
     fails GrowthRefusal uses nothing {
-  spec before = heads.head_of(earlier)
-  spec after = heads.head_of(later)
-
   claim never panics
   claim terminates
-  claim succeeds == is_valid(proof, before, after)
-  claim (fails :older) == (after.size < before.size)
-  claim (fails :fork) == (after.size == before.size and after != before)
-  claim (fails :out_of_order)
-    == (is_linked(proof, before, after) and not is_in_order(proof, before, after))
+  claim succeeds == is_valid(proof, heads.head_of(earlier), heads.head_of(later))
+  claim if fails GrowthRefusal(refusal) {
+    refusal == refusal_of(proof, heads.head_of(earlier), heads.head_of(later))
+  }
 
   from = heads.head_of(earlier)
   to = heads.head_of(later)
@@ -113,6 +109,13 @@ fn check_link(old_size: Size, old_root: Node, to: Head, nodes: [Node]) fails Gro
 // grow.
 pub spec fn is_valid(proof: GrowthProof, from: Head, to: Head) -> Bool {
   is_linked(proof, from, to) and is_in_order(proof, from, to)
+}
+
+// Why a proof that isn't valid is refused.
+pub spec fn refusal_of(proof: GrowthProof, from: Head, to: Head) -> GrowthRefusal {
+  if to.size < from.size { return :older }
+  if to.size == from.size and to != from { return :fork }
+  if is_linked(proof, from, to) { :out_of_order } else { :not_linked }
 }
 
 pub spec fn is_linked(proof: GrowthProof, from: Head, to: Head) -> Bool {

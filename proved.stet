@@ -3,6 +3,7 @@
 import json
 import ./absence { Inclusion, Proof, Verdict, Window }
 import ./audit_log { AuditLog, NotEmpty }
+import ./auditor { Auditor }
 import ./binding_lemmas { inclusions_agree }
 import ./growth { GrowthProof }
 import ./heads { Checked, Head, PublicKey, SignedHead }
