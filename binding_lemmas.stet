@@ -19,7 +19,7 @@ pub proof fn inclusions_agree(ours: Inclusion, theirs: Inclusion, size: Int, roo
 
 // The two climbs meet in some node. Its hash fixes both of its children, so each climb's node there
 // is the other's sibling, and a node's span covers all that's below it.
-proof fn climbs_agree(
+pub proof fn climbs_agree(
   a: Node,
   i: Int,
   a_path: [Node],
@@ -29,14 +29,14 @@ proof fn climbs_agree(
   width: Int,
   time: Moment,
 ) {
-  require 0 <= i < width, 0 <= j < width, is_divided_at(time, i, width, a_path)
+  require 0 <= i < width, 0 <= j < width
   require climb(a, i, width, a_path) is not none
   require climb(a, i, width, a_path) == climb(b, j, width, b_path)
   require not collide(climb_inputs(a, i, width, a_path), climb_inputs(b, j, width, b_path))
   decreases width
   claim if j == i { b == a and b_path == a_path }
-  claim if j < i { b.latest <= time }
-  claim if j > i { b.earliest >= time }
+  claim if j < i and is_divided_at(time, i, width, a_path) { b.latest <= time }
+  claim if j > i and is_divided_at(time, i, width, a_path) { b.earliest >= time }
 
   if width <= 1 { return }
   ours = step(a, i, width, a_path)

@@ -6,6 +6,7 @@ import ./audit_log { AuditLog, NotEmpty }
 import ./auditor { Auditor }
 import ./binding_lemmas { inclusions_agree }
 import ./growth { GrowthProof }
+import ./growth_lemmas { links_agree, new_inputs }
 import ./heads { Checked, Head, PublicKey, SignedHead }
 import ./model
 import ./rsa_lemmas
@@ -160,6 +161,32 @@ pub fn honest_growth_is_accepted(log: AuditLog, earlier: Checked<Head>, later: C
 
   proof = log.prove_growth(heads.head_of(earlier).size, heads.head_of(later).size)
   growth.check_growth(earlier, later, proof)
+}
+
+// Between an honest log's heads, any proof but the log's own is refused as not linked. So nobody
+// can forge one that gets the log accused.
+pub proof fn honest_growth_is_not_blamed(
+  log: AuditLog,
+  earlier: Checked<Head>,
+  later: Checked<Head>,
+  proof: GrowthProof,
+) {
+  spec from = heads.head_of(earlier)
+  spec to = heads.head_of(later)
+
+  require is_head_of(log, from), is_head_of(log, to)
+
+  claim if to.size < from.size { growth.check_growth(earlier, later, proof) fails :older }
+  claim if log.prove_growth(from.size, to.size) returns own and proof != own {
+    growth.check_growth(earlier, later, proof) fails :not_linked
+      or model.collide(new_inputs(proof, from, to), new_inputs(own, from, to))
+  }
+
+  if log.prove_growth(from.size, to.size) returns own
+      and growth.is_linked(proof, from, to)
+      and not model.collide(new_inputs(proof, from, to), new_inputs(own, from, to)) {
+    links_agree(proof, own, from, to)
+  }
 }
 
 // The log has this head now, or had it at an earlier size.
