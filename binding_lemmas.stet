@@ -35,6 +35,7 @@ pub proof fn climbs_agree(
   require not collide(climb_inputs(a, i, width, a_path), climb_inputs(b, j, width, b_path))
   decreases width
   claim if j == i { b == a and b_path == a_path }
+  claim if i % 2 == 0 and j == i + 1 { a == b_path[0] }
   claim if j < i and is_divided_at(time, i, width, a_path) { b.latest <= time }
   claim if j > i and is_divided_at(time, i, width, a_path) { b.earliest >= time }
 
@@ -54,9 +55,9 @@ pub proof fn climbs_agree(
 }
 
 // Where a climb is after one level.
-spec data Step { node: Node, path: List<Node> }
+pub spec data Step { node: Node, path: List<Node> }
 
-spec fn step(node: Node, index: Int, width: Int, path: [Node]) -> Step {
+pub spec fn step(node: Node, index: Int, width: Int, path: [Node]) -> Step {
   if (index % 2 == 0 and index + 1 == width) or path.size == 0 { return Step { node, path } }
 
   (left, right) = if index % 2 == 0 { (node, path[0]) } else { (path[0], node) }

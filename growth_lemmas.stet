@@ -1,9 +1,34 @@
 // Why a growth proof ties two heads together, short of a collision.
 
-import ./binding_lemmas { climbs_agree }
+import ./binding_lemmas { climbs_agree, step }
 import ./growth { GrowthProof, is_linked }
 import ./heads { Head }
-import ./model { climb_inputs, collide }
+import ./model { climb, climb_inputs, collide, leaf, left_siblings }
+import ./tree { Entry, Inclusion, Node }
+
+// An Inclusion that a proof works out, so its path has no limit on length.
+pub spec data Located { index: Int, entry: Entry, path: List<Node> }
+
+pub spec fn located(inclusion: Inclusion) -> Located {
+  Located { index: inclusion.index, entry: inclusion.entry, path: inclusion.path }
+}
+
+pub spec fn is_under(item: Located, head: Head) -> Bool {
+  0 <= item.index < head.size
+    and climb(leaf(item.entry), item.index, head.size, item.path) == head.root
+}
+
+// All that's hashed on the way from this entry to the head's root.
+pub spec fn inputs_of(item: Located, head: Head) -> [List<u8>] {
+  [model.leaf_input(item.entry)] + climb_inputs(leaf(item.entry), item.index, head.size, item.path)
+}
+
+// All that's hashed on the proof's way to the earlier root.
+pub spec fn old_inputs(proof: GrowthProof, from: Head, to: Head) -> [List<u8>] {
+  if proof.nodes.size == 0 { return [] }
+  last = from.size - 1
+  climb_inputs(proof.nodes[0], last, from.size, left_siblings(last, to.size, proof.nodes[1..]))
+}
 
 // All that's hashed on the proof's way to the later root.
 pub spec fn new_inputs(proof: GrowthProof, from: Head, to: Head) -> [List<u8>] {
@@ -21,4 +46,123 @@ pub proof fn links_agree(a: GrowthProof, b: GrowthProof, from: Head, to: Head) {
     time = a.nodes[0].latest
     climbs_agree(a.nodes[0], last, a.nodes[1..], b.nodes[0], last, b.nodes[1..], to.size, time)
   }
+}
+
+// Under one head, an index has only one entry.
+pub proof fn entries_agree(a: Located, b: Located, head: Head) {
+  require is_under(a, head), is_under(b, head), a.index == b.index
+  require not collide(inputs_of(a, head), inputs_of(b, head))
+  claim a.entry == b.entry
+
+  climbs_agree(
+    leaf(a.entry),
+    a.index,
+    a.path,
+    leaf(b.entry),
+    b.index,
+    b.path,
+    head.size,
+    a.entry.time,
+  )
+}
+
+// The same entry at the same index, with its path under the later head.
+pub spec fn carried(item: Located, proof: GrowthProof, from: Head, to: Head) -> Located {
+  if proof.nodes.size == 0 { return item }
+  path = rerouted(item.index, item.path, proof.nodes[0], from.size - 1, to.size, proof.nodes[1..])
+  Located { ..item, path }
+}
+
+pub proof fn entry_is_carried(item: Located, proof: GrowthProof, from: Head, to: Head) {
+  require is_linked(proof, from, to), is_under(item, from)
+  require not collide(inputs_of(item, from), old_inputs(proof, from, to))
+  claim is_under(carried(item, proof, from, to), to)
+
+  if proof.nodes.size == 0 { return }
+  (node, last, path) = (proof.nodes[0], from.size - 1, proof.nodes[1..])
+  old_path = left_siblings(last, to.size, path)
+  old_path_is_all_left(last, to.size, path)
+  start = leaf(item.entry)
+  if item.index == last {
+    climbs_agree(start, last, item.path, node, last, old_path, from.size, item.entry.time)
+  } else {
+    reroute(start, item.index, item.path, last, node, from.size, old_path, node, to.size, path)
+  }
+}
+
+// Follows `path` up from `index` until it meets the climb from `node`, which is at `last` in a
+// level of `width` nodes, and then follows that climb's path.
+spec fn rerouted(
+  index: Int,
+  path: [Node],
+  node: Node,
+  last: Int,
+  width: Int,
+  last_path: [Node],
+) -> [Node] {
+  decreases last
+
+  if not (0 <= index < last) or path.size == 0 { return last_path }
+  next = step(node, last, width, last_path)
+  if index / 2 == last / 2 { return [node] + next.path }
+  [path[0]] + rerouted(index / 2, path[1..], next.node, last / 2, (width + 1) / 2, next.path)
+}
+
+// `b` and `c` climb from `last` in two trees, past the same siblings on the left. In b's tree, `a`
+// climbs to one of those siblings, so it has a path in c's tree too.
+proof fn reroute(
+  a: Node,
+  index: Int,
+  a_path: [Node],
+  last: Int,
+  b: Node,
+  b_width: Int,
+  b_path: [Node],
+  c: Node,
+  c_width: Int,
+  c_path: [Node],
+) {
+  require 0 <= index < last, last < b_width, last < c_width
+  require left_siblings(last, b_width, b_path) == left_siblings(last, c_width, c_path)
+  require climb(b, last, b_width, b_path) is not none, climb(c, last, c_width, c_path) is not none
+  require climb(a, index, b_width, a_path) == climb(b, last, b_width, b_path)
+  require not collide(
+    climb_inputs(a, index, b_width, a_path),
+    climb_inputs(b, last, b_width, b_path),
+  )
+  decreases last
+  claim climb(a, index, c_width, rerouted(index, a_path, c, last, c_width, c_path))
+    == climb(c, last, c_width, c_path)
+
+  if index / 2 == last / 2 {
+    climbs_agree(a, index, a_path, b, last, b_path, b_width, a.latest)
+    return
+  }
+
+  next_a = step(a, index, b_width, a_path)
+  next_b = step(b, last, b_width, b_path)
+  next_c = step(c, last, c_width, c_path)
+  reroute(
+    next_a.node,
+    index / 2,
+    next_a.path,
+    last / 2,
+    next_b.node,
+    (b_width + 1) / 2,
+    next_b.path,
+    next_c.node,
+    (c_width + 1) / 2,
+    next_c.path,
+  )
+}
+
+proof fn old_path_is_all_left(last: Int, width: Int, path: [Node]) {
+  require 0 <= last < width
+  decreases width
+  claim left_siblings(last, last + 1, left_siblings(last, width, path))
+    == left_siblings(last, width, path)
+
+  if width <= 1 or path.size == 0 { return }
+  rest = if last % 2 == 0 and last + 1 == width { path } else { path[1..] }
+  old_path_is_all_left(last / 2, (width + 1) / 2, rest)
 }

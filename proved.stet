@@ -6,8 +6,9 @@ import ./audit_log { AuditLog, NotEmpty }
 import ./auditor { Auditor }
 import ./binding_lemmas { inclusions_agree }
 import ./growth { GrowthProof }
-import ./growth_lemmas { links_agree, new_inputs }
+import ./growth_lemmas { inputs_of, is_under, links_agree, located, new_inputs }
 import ./heads { Checked, Head, PublicKey, SignedHead }
+import ./history { Move }
 import ./model
 import ./rsa_lemmas
 
@@ -192,6 +193,35 @@ pub proof fn honest_growth_is_not_blamed(
 // The log has this head now, or had it at an earlier size.
 fn is_head_of(log: AuditLog, head: Head) -> Bool {
   (log.head_at(head.size) catch _ { return false }) == head
+}
+
+// Whatever heads an auditor moves to, an entry of the one that it holds stays at its index, and no
+// other entry is found there. This holds even if the log is dishonest.
+pub proof fn followed_entry_is_kept(
+  holder: Auditor,
+  moves: [Move],
+  kept: Inclusion,
+  found: Inclusion,
+) {
+  spec first = holder.signed.head
+  spec last = history.last_head(first, moves)
+  spec moved = history.forward(located(kept), first, moves)
+
+  require history.is_history(first, moves), model.is_included(kept, first.size, first.root)
+  require not history.collides_forward(located(kept), first, moves)
+
+  claim moved.index == kept.index and moved.entry == kept.entry and is_under(moved, last)
+  claim if model.is_included(found, last.size, last.root) and found.index == kept.index {
+    found.entry == kept.entry
+      or model.collide(inputs_of(moved, last), inputs_of(located(found), last))
+  }
+
+  history.entry_goes_forward(located(kept), first, moves)
+  if is_under(located(found), last)
+      and found.index == kept.index
+      and not model.collide(inputs_of(moved, last), inputs_of(located(found), last)) {
+    growth_lemmas.entries_agree(moved, located(found), last)
+  }
 }
 
 // No two heads have the same bytes to sign.
