@@ -38,6 +38,7 @@ pub proof fn climbs_agree(
   claim if i % 2 == 0 and j == i + 1 { a == b_path[0] }
   claim if j < i and is_divided_at(time, i, width, a_path) { b.latest <= time }
   claim if j > i and is_divided_at(time, i, width, a_path) { b.earliest >= time }
+  claim if j > i and model.is_followed_from(time, i, width, a_path) { b.earliest >= time }
 
   if width <= 1 { return }
   ours = step(a, i, width, a_path)

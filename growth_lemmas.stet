@@ -1,5 +1,6 @@
 // Why a growth proof ties two heads together, short of a collision.
 
+import ./absence
 import ./binding_lemmas { climbs_agree, step }
 import ./growth { GrowthProof, is_linked }
 import ./heads { Head }
@@ -66,6 +67,26 @@ pub proof fn entries_agree(a: Located, b: Located, head: Head) {
   )
 }
 
+// An entry that's in order divides the others under its head by time.
+pub proof fn neighbor_divides(neighbor: Inclusion, item: Located, head: Head) {
+  require absence.is_authentic(neighbor, head), is_under(item, head)
+  require not collide(inputs_of(located(neighbor), head), inputs_of(item, head))
+  claim if item.index <= neighbor.index { item.entry.time <= neighbor.entry.time }
+  claim if item.index >= neighbor.index { item.entry.time >= neighbor.entry.time }
+
+  (a, b, time) = (leaf(neighbor.entry), leaf(item.entry), neighbor.entry.time)
+  climbs_agree(a, neighbor.index, neighbor.path, b, item.index, item.path, head.size, time)
+}
+
+pub proof fn root_spans(node: Node, index: Int, width: Int, path: [Node]) {
+  decreases width
+  claim if climb(node, index, width, path) is some(root) { node.latest <= root.latest }
+
+  if width <= 1 { return }
+  next = step(node, index, width, path)
+  root_spans(next.node, index / 2, (width + 1) / 2, next.path)
+}
+
 // The same entry at the same index, with its path under the later head.
 pub spec fn carried(item: Located, proof: GrowthProof, from: Head, to: Head) -> Located {
   if proof.nodes.size == 0 { return item }
@@ -88,6 +109,61 @@ pub proof fn entry_is_carried(item: Located, proof: GrowthProof, from: Head, to:
   } else {
     reroute(start, item.index, item.path, last, node, from.size, old_path, node, to.size, path)
   }
+}
+
+// The same entry at the same index, with its path under the earlier head.
+pub spec fn traced(item: Located, proof: GrowthProof, from: Head, to: Head) -> Located {
+  if proof.nodes.size == 0 { return item }
+  last = from.size - 1
+  old_path = left_siblings(last, to.size, proof.nodes[1..])
+  Located {
+    ..item,
+    path: rerouted(item.index, item.path, proof.nodes[0], last, from.size, old_path),
+  }
+}
+
+// An entry of the later head is one of the earlier head's, or is stamped no earlier than any of
+// them.
+pub proof fn entry_is_traced(item: Located, proof: GrowthProof, from: Head, to: Head) {
+  require growth.is_valid(proof, from, to), is_under(item, to)
+  require not collide(inputs_of(item, to), new_inputs(proof, from, to))
+  claim if item.index < from.size { is_under(traced(item, proof, from, to), from) }
+  claim if item.index >= from.size and from.root is some(root) { item.entry.time >= root.latest }
+
+  if proof.nodes.size == 0 { return }
+  (node, last, path) = (proof.nodes[0], from.size - 1, proof.nodes[1..])
+  old_path = left_siblings(last, to.size, path)
+  old_path_is_all_left(last, to.size, path)
+  start = leaf(item.entry)
+  if item.index < last {
+    reroute(start, item.index, item.path, last, node, to.size, path, node, from.size, old_path)
+  } else if from.root is some(root) {
+    climbs_agree(node, last, path, start, item.index, item.path, to.size, root.latest)
+  }
+}
+
+// A head's latest stamp never goes back.
+pub proof fn latest_is_kept(proof: GrowthProof, from: Head, to: Head) {
+  require is_linked(proof, from, to)
+  claim if from.root is some(old_root) { to.root is some(root) and root.latest >= old_root.latest }
+
+  if proof.nodes.size > 0 {
+    new_climb_is_later(proof.nodes[0], proof.nodes[0], from.size - 1, to.size, proof.nodes[1..])
+  }
+}
+
+proof fn new_climb_is_later(old_node: Node, new_node: Node, last: Int, width: Int, path: [Node]) {
+  require 0 <= last < width, old_node.latest <= new_node.latest
+  decreases width
+  claim if climb(old_node, last, last + 1, left_siblings(last, width, path)) is some(old_root)
+      and climb(new_node, last, width, path) is some(root) {
+    old_root.latest <= root.latest
+  }
+
+  if width <= 1 { return }
+  next = step(new_node, last, width, path)
+  old_above = if last % 2 == 1 and path.size > 0 { model.join(path[0], old_node) } else { old_node }
+  new_climb_is_later(old_above, next.node, last / 2, (width + 1) / 2, next.path)
 }
 
 // Follows `path` up from `index` until it meets the climb from `node`, which is at `last` in a

@@ -1,7 +1,7 @@
 // What holds over all the moves that an auditor makes, however many. None of this is compiled.
 
 import ./growth { GrowthProof }
-import ./growth_lemmas { Located, carried, inputs_of, is_under, old_inputs }
+import ./growth_lemmas { Located, carried, inputs_of, is_under, new_inputs, old_inputs, traced }
 import ./heads { Head }
 import ./model { collide }
 
@@ -42,4 +42,37 @@ pub proof fn entry_goes_forward(item: Located, first: Head, moves: [Move]) {
   (proof, next) = (moves[0].proof, moves[0].head)
   growth_lemmas.entry_is_carried(item, proof, first, next)
   entry_goes_forward(carried(item, proof, first, next), next, moves[1..])
+}
+
+// An entry of the last head, with its path under the first if its index is there.
+pub spec fn backward(item: Located, first: Head, moves: [Move]) -> Located {
+  claim result.index == item.index and result.entry == item.entry
+
+  if moves.size == 0 { return item }
+  traced(backward(item, moves[0].head, moves[1..]), moves[0].proof, first, moves[0].head)
+}
+
+// On its way back, the entry's path and a growth proof hold a collision.
+pub spec fn collides_backward(item: Located, first: Head, moves: [Move]) -> Bool {
+  if moves.size == 0 { return false }
+  (proof, next) = (moves[0].proof, moves[0].head)
+  collides_backward(item, next, moves[1..])
+    or collide(inputs_of(backward(item, next, moves[1..]), next), new_inputs(proof, first, next))
+}
+
+pub proof fn entry_goes_backward(item: Located, first: Head, moves: [Move]) {
+  require is_history(first, moves), is_under(item, last_head(first, moves))
+  require not collides_backward(item, first, moves)
+  decreases moves.size
+  claim if item.index < first.size { is_under(backward(item, first, moves), first) }
+  claim if item.index >= first.size and first.root is some(root) { item.entry.time >= root.latest }
+
+  if moves.size == 0 { return }
+  (proof, next) = (moves[0].proof, moves[0].head)
+  entry_goes_backward(item, next, moves[1..])
+  if item.index < next.size {
+    growth_lemmas.entry_is_traced(backward(item, next, moves[1..]), proof, first, next)
+  } else {
+    growth_lemmas.latest_is_kept(proof, first, next)
+  }
 }

@@ -6,7 +6,7 @@ import ./audit_log { AuditLog, NotEmpty }
 import ./auditor { Auditor }
 import ./binding_lemmas { inclusions_agree }
 import ./growth { GrowthProof }
-import ./growth_lemmas { inputs_of, is_under, links_agree, located, new_inputs }
+import ./growth_lemmas { Located, inputs_of, is_under, links_agree, located, new_inputs }
 import ./heads { Checked, Head, PublicKey, SignedHead }
 import ./history { Move }
 import ./model
@@ -224,6 +224,42 @@ pub proof fn followed_entry_is_kept(
   }
 }
 
+// Once an auditor is told `:empty`, no head that it moves to has an entry in that window, even if
+// the log is dishonest.
+pub proof fn followed_window_stays_empty(
+  holder: Auditor,
+  window: Window,
+  proof: Proof,
+  moves: [Move],
+  hidden: Inclusion,
+) {
+  spec first = holder.signed.head
+  spec last = history.last_head(first, moves)
+  spec traced = history.backward(located(hidden), first, moves)
+
+  require history.is_history(first, moves), model.is_included(hidden, last.size, last.root)
+  require window.opens <= hidden.entry.time <= window.closes
+
+  claim if holder.check_proof(window, proof) returns :empty {
+    history.collides_backward(located(hidden), first, moves)
+      or collides_with_proof(traced, proof, first)
+  }
+
+  if not absence.is_valid(proof, first, window) { return }
+  if history.collides_backward(located(hidden), first, moves) { return }
+  if collides_with_proof(traced, proof, first) { return }
+  :neighbor(later) = proof.later else return
+  history.entry_goes_backward(located(hidden), first, moves)
+  if hidden.index >= first.size {
+    growth_lemmas.root_spans(model.leaf(later.entry), later.index, first.size, later.path)
+  } else {
+    growth_lemmas.neighbor_divides(later, traced, first)
+    if proof.earlier is :neighbor(earlier) {
+      growth_lemmas.neighbor_divides(earlier, traced, first)
+    }
+  }
+}
+
 // No two heads have the same bytes to sign.
 pub proof fn heads_are_signed_apart(a: Head, b: Head) {
   claim if a.bytes_to_sign() == b.bytes_to_sign() { a == b }
@@ -276,4 +312,11 @@ spec fn collides_with_log(neighbor: Inclusion, log: AuditLog) -> Bool {
 
 spec fn collides(a: Inclusion, b: Inclusion, size: Int) -> Bool {
   model.collide(model.inputs(a, size), model.inputs(b, size))
+}
+
+spec fn collides_with_proof(item: Located, proof: Proof, head: Head) -> Bool {
+  (proof.earlier is :neighbor(earlier)
+      and model.collide(inputs_of(located(earlier), head), inputs_of(item, head)))
+    or (proof.later is :neighbor(later)
+      and model.collide(inputs_of(located(later), head), inputs_of(item, head)))
 }
