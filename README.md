@@ -45,7 +45,8 @@ fn audit(key: PublicKey, window: Window, signed: SignedHead, proof: Proof) -> Ve
 - A proof is about one head. Checking that a later head extends it isn't part of this package, and
   nor is storing the log. To load one, append its entries again.
 
-demo/main.stet plays both sides, and tries two ways to cheat:
+demo/main.stet plays both sides, and tries three ways to cheat. The last is to drop an entry, which
+only an auditor that follows the log catches:
 
     stet build demo/main.stet -o tmp/demo
     LOG_KEY="$(openssl genpkey -quiet -algorithm rsa)" tmp/demo

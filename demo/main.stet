@@ -5,6 +5,8 @@ import json
 import keys { Key, Keys }
 import time
 import absence/audit_log { AuditLog }
+import absence/auditor { Auditor }
+import absence/growth { GrowthProof }
 import absence/heads { Head, PublicKey, SignedHead }
 
 data BadKey {}
@@ -38,6 +40,18 @@ fn audit(key: PublicKey, window: Window, head_json: Str, proof_json: Str) -> Tex
     :empty => "nothing was recorded"
     :empty_so_far => "nothing was recorded as of this head"
   }
+}
+
+// An auditor that follows the log also trusts the head that it last accepted.
+fn offer(edit follower: Auditor, head_json: Str, growth_json: Str) -> Text {
+  follower.follow(
+    json.decode<SignedHead>(head_json),
+    json.decode<GrowthProof>(growth_json),
+  ) catch e {
+    return "refused: {e}"
+  }
+
+  "moved to the head of size {follower.signed.head.size}"
 }
 
 fn main() {
@@ -79,4 +93,24 @@ fn main() {
   Console.print(
     "a forged head: {audit(public_key, lunch, forged, json.encode(blank.prove_empty(lunch)))}"
   )
+
+  // The log itself drops that entry, carries on, and signs a fresh head.
+  var rewritten = AuditLog.new()
+  for entry in [log.entries[0], log.entries[2]] { rewritten.append(entry) }
+  for (clock, event) in [("20:00", "unlocked"), ("20:05", "locked")] {
+    entry = Entry { time: at(clock), payload: copy event.bytes }
+    log.append(entry)
+    rewritten.append(entry)
+  }
+
+  fresh = json.encode(sign(rewritten.head(), private_key))
+  hiding = json.encode(rewritten.prove_empty(lunch))
+  Console.print("a dropped entry, by one head alone: {audit(public_key, lunch, fresh, hiding)}")
+
+  var follower = Auditor.new(public_key, json.decode<SignedHead>(head_json))
+  caught = offer(edit follower, fresh, json.encode(rewritten.prove_growth(3, 4)))
+  Console.print("a dropped entry, by following: {caught}")
+
+  honest = json.encode(sign(log.head(), private_key))
+  Console.print("the true log: {offer(edit follower, honest, json.encode(log.prove_growth(3, 5)))}")
 }

@@ -69,10 +69,9 @@ refused 'unmet-trait: .*json.Json'
 # It could do so by another name, or by giving the seal a format, so this lists every line of the
 # package that does more with `Checked` than import it or take one as a parameter.
 # Before you add a function to the list, give it a claim, or mark it as `restricted`.
-sed -E '/^ *\/\//d; /^import /d; s/checked: Checked<Head>//' "$package"/*.stet |
+sed -E '/^ *\/\//d; /^import /d; s/(checked|earlier|later): Checked<Head>//g' "$package"/*.stet |
   grep -E '\b(Checked|reveal|sealed)\b|^part ' > seal_lines
 diff - seal_lines <<END
-pub fn check_growth(earlier: Checked<Head>, later: Checked<Head>, proof: GrowthProof)
 pub sealed Checked
 pub fn check_signature(signed: SignedHead, key: PublicKey) -> Checked<Head> fails BadSignature
   Checked(signed.head)

@@ -14,4 +14,7 @@ diff - "$work/output" <<END
 18:00 to 23:00: nothing was recorded as of this head
 a spliced proof: refused: the proof's two sides aren't next to each other in the log
 a forged head: refused: the tree head isn't signed by the log's key
+a dropped entry, by one head alone: nothing was recorded
+a dropped entry, by following: refused: the proof doesn't show that the later head extends the earlier one
+the true log: moved to the head of size 5
 END
