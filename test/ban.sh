@@ -65,6 +65,29 @@ refused 'not-yours: .*can reveal'
 program 'json.decode<heads.Checked<heads.Head>>("")' 'import json'
 refused 'unmet-trait: .*json.Json'
 
+# Writes a program that has an auditor, and then runs the statement $1 to give it an unsigned head.
+auditor_program() {
+  cat > src/main.stet <<END
+import audit/absence/auditor { Auditor }
+import audit/absence/heads
+$2
+
+fn main() {
+  signed = heads.SignedHead { head: heads.Head { size: 0, root: none }, signature: [] }
+  var follower = Auditor.new(heads.PublicKey.from_der([]) else return, signed)
+  $1
+  Console.print("size {follower.signed.head.size}")
+}
+END
+}
+
+auditor_program 'follower.signed = signed'
+refused private-field
+auditor_program 'follower = Auditor { ..follower, signed }'
+refused private-field
+auditor_program 'follower = json.decode<Auditor>("")' 'import json'
+refused 'unmet-trait: .*json.Json'
+
 # Only heads.stet can make or open the seal, and no claim would cover a new function there that did.
 # It could do so by another name, or by giving the seal a format, so this lists every line of the
 # package that does more with `Checked` than import it or take one as a parameter.
