@@ -2,7 +2,8 @@
 
 Proves that an append-only audit log has no entry inside a time window. The log gives the two
 entries that bracket the window, each with its inclusion path, or one entry and a boundary marker at
-either end of the log. The auditor checks them against a signed tree head.
+either end of the log. The auditor checks them against a signed tree head, and can follow the log from
+one head to the next, with proofs that it only grew.
 
 Add it to a program with `stet add PATH/TO/THIS/FOLDER audit/absence`. It needs no grants.
 
@@ -11,7 +12,10 @@ Add it to a program with `stet add PATH/TO/THIS/FOLDER audit/absence`. It needs 
 ```stet
 import audit/absence { Entry, Proof, Verdict, Window }
 import audit/absence/audit_log { AuditLog }
-import audit/absence/heads { PublicKey, SignedHead }
+import audit/absence/auditor { Auditor }
+import audit/absence/growth { GrowthProof }
+import audit/absence/heads { Head, PublicKey, SignedHead }
+import json
 import keys { Key, Keys }
 
 data CannotSign {}
@@ -21,17 +25,39 @@ fn record(edit log: AuditLog, event: Str) {
   log.append(Entry { time: Clock.now(), payload: copy event.bytes })
 }
 
-// `prove_empty` fails if the window holds an entry.
-fn answer(log: AuditLog, private_key: Key, window: Window) -> (SignedHead, Proof) {
-  proof = log.prove_empty(window)
-  head = log.head()
+fn sign(head: Head, private_key: Key) -> SignedHead {
   :ok(signature) = Keys.sign_with(private_key, :rsa_sha256, head.bytes_to_sign())
     else fail CannotSign {}
-  (SignedHead { head, signature }, proof)
+  SignedHead { head, signature }
+}
+
+// `prove_empty` fails if the window holds an entry.
+fn answer(log: AuditLog, private_key: Key, window: Window) -> (SignedHead, Proof) {
+  (sign(log.head(), private_key), log.prove_empty(window))
+}
+
+// The newest head, for an auditor that holds the one of size `held`.
+fn update(log: AuditLog, private_key: Key, held: Size) -> (SignedHead, GrowthProof) {
+  (sign(log.head(), private_key), log.prove_growth(held, log.entries.size))
 }
 
 // The auditor's side. Each call fails with its reason if the server's answer is wrong.
-fn audit(key: PublicKey, window: Window, signed: SignedHead, proof: Proof) -> Verdict {
+// It starts from the head that it saved, or the first time from one that the log sends.
+fn start(key: PublicKey, saved: Str) -> Auditor { Auditor.new(key, json.decode<SignedHead>(saved)) }
+
+// Returns what to save. A refusal leaves the auditor at the head that it held.
+fn catch_up(edit follower: Auditor, signed: SignedHead, proof: GrowthProof) -> Text {
+  follower.follow(signed, proof)
+  json.encode(follower.signed)
+}
+
+// The log makes this proof by `prove_empty_at(window, size)`, with the size of the auditor's head.
+fn audit(follower: Auditor, window: Window, proof: Proof) -> Verdict {
+  follower.check_proof(window, proof)
+}
+
+// This checks one head alone, so it can't tell if the log has dropped an entry.
+fn audit_once(key: PublicKey, window: Window, signed: SignedHead, proof: Proof) -> Verdict {
   absence.check_proof(heads.check_signature(signed, key), window, proof)
 }
 ```
@@ -39,11 +65,24 @@ fn audit(key: PublicKey, window: Window, signed: SignedHead, proof: Proof) -> Ve
 - `Window.new(opens, closes)` makes a window, which includes both of its ends.
 - `PublicKey.from_der(bytes)` reads the log's RSA key, of at least 2,048 bits. Get it from somewhere
   other than the server's answer, and give each log its own.
-- `Proof` and `SignedHead` can be sent as JSON. A proof shows its neighbors' payloads.
+- `Proof`, `GrowthProof` and `SignedHead` can be sent as JSON. A `Proof` shows its neighbors'
+  payloads. A `GrowthProof` shows only stamps and hashes, though a hash can confirm a guessed payload.
 - The verdict is `:empty`, or `:empty_so_far` if the head has no entry after the window. The log may
   then append one inside it, or may have already if the head is old, so ask again under a later head.
-- A proof is about one head. Checking that a later head extends it isn't part of this package, and
-  nor is storing the log. To load one, append its entries again.
+- `head_at(size)` and `prove_empty_at(window, size)` answer as the log did at an earlier size. They
+  and `prove_growth(from, to)` fail with `BeyondLog`, which gives the log's size, if asked for more.
+  Otherwise growth to a smaller size fails with `Shrinks`.
+- Storing the log isn't part of this package. To load one, append its entries again.
+
+`follow` checks the signature, and then calls `growth.check_growth(earlier, later, proof)`, which
+takes any two heads that were checked with one log's key. It refuses with the first that applies:
+
+| Refusal | When | It accuses |
+|-|-|-|
+| `:older` | The later head has fewer entries | Nobody |
+| `:fork` | The heads have the same size, and differ | Whoever signed them |
+| `:not_linked` | The proof doesn't show that the later head begins with exactly the earlier one's entries | Nobody |
+| `:out_of_order` | An added entry is stamped before the earlier head's latest stamp | Whoever signed them |
 
 demo/main.stet plays both sides, and tries three ways to cheat. The last is to drop an entry, which
 only an auditor that follows the log catches:
@@ -51,11 +90,28 @@ only an auditor that follows the log catches:
     stet build demo/main.stet -o tmp/demo
     LOG_KEY="$(openssl genpkey -quiet -algorithm rsa)" tmp/demo
 
+## What's left to you
+
+- **Compare heads with other auditors.** A log can show each auditor a different history, and keep
+  each one growing. They only find out by comparing heads. Pass both to `check_growth`, with the
+  log's proof if their sizes differ. Two of one size that differ are a `:fork`.
+- **Get the stamps right.** `append` has no limit on how far ahead a stamp is. After one that's far in
+  the future, the log refuses every entry until that time, and the period in between audits as
+  `:empty`, though events were turned away in it. An auditor that has followed the log that far won't
+  let it take the entry back.
+- **Vet the log's key.** `from_der` reads a modulus that's prime or easy to factor, and anyone can
+  then sign heads. `openssl pkey -pubin -inform DER -in KEY -pubcheck -text -noout` refuses one that's
+  prime or has a small factor, and prints the key's numbers. Expect 2,048 to 4,096 bits and the
+  exponent 65537, since 32,768 bits with an exponent as long take about 30 s for each head. No check
+  finds every weak key, so also ask how it was made.
+- **Limit the size of an answer** before you decode it. The package has no cap.
+
 ## Skipping the signature check
 
-`check_proof` takes a `Checked<Head>`, which only `heads` can make. A test harness that has no keys
-gets one from `heads.skip_signature_check(head)`. A production auditor bans that call in its
-package.stet, and then doesn't build if it's used:
+`check_proof` and `check_growth` take each head as a `Checked<Head>`, which only `heads` can make. A
+test harness that has no keys gets one from `heads.skip_signature_check(head)`. An `Auditor` always
+checks signatures. A production auditor bans the marked call in its package.stet, and then doesn't
+build if it's used:
 
     limits
       nobody may use audit/absence/heads.skip_signature_check

@@ -26,21 +26,59 @@ fn main() {
   for moment in [recorded - 1us, recorded + 1us] {
     window = Window.new(moment, moment)
     (signed, proof) = answer(log, private_key, window)
-    Console.print(audit(key, window, signed, proof).name)
+    Console.print(audit_once(key, window, signed, proof).name)
 
     var forged = signed
     forged.signature[0] ^= 1
-    _ = audit(key, window, forged, proof) catch e { Console.print("{e}") }
+    _ = audit_once(key, window, forged, proof) catch e { Console.print("{e}") }
+  }
+
+  follow_a_day(key, private_key, Keys.get_private_key("OTHER_KEY") else fail CannotSign {})
+}
+
+fn at(hour: Int) -> Moment { Moment.from_seconds(3600 * hour) }
+
+fn follow_a_day(key: PublicKey, private_key: Key, other_key: Key) {
+  var log = AuditLog.new()
+  for i, hour in [10, 11, 11, 13, 15, 16, 18] {
+    log.append(Entry { time: at(hour), payload: ['a' + u8(i)] })
+  }
+
+  var first = start(key, json.encode(sign(log.head_at(4), private_key)))
+  (foreign, right_proof) = update(log, other_key, 4)
+  _ = catch_up(edit first, foreign, right_proof) catch e {
+    Console.print("still at {first.signed.head.size}: {e}")
+  }
+
+  window = Window.new(at(14), at(14))
+  Console.print(audit(first, window, log.prove_empty_at(window, 4)).name)
+
+  saved = json.encode(first.signed)
+  var second = start(key, saved)
+  (signed, proof) = update(log, private_key, second.signed.head.size)
+  third = start(key, catch_up(edit second, signed, proof))
+  Console.print("moved to {second.signed.head.size}")
+  Console.print(audit(third, window, log.prove_empty_at(window, 7)).name)
+
+  _ = start(key, saved.replace(`"size":4`, `"size":5`)) catch e {
+    Console.print("no auditor: {e}")
+    return
   }
 }
 END
 
 stet build
-LOG_KEY=$(openssl genpkey -quiet -algorithm rsa) tmp/main > output
+LOG_KEY=$(openssl genpkey -quiet -algorithm rsa) OTHER_KEY=$(openssl genpkey -quiet -algorithm rsa) \
+  tmp/main > output
 
 diff - output <<END
 empty
 the tree head isn't signed by the log's key
 empty_so_far
 the tree head isn't signed by the log's key
+still at 4: the tree head isn't signed by the log's key
+empty_so_far
+moved to 7
+empty
+no auditor: the tree head isn't signed by the log's key
 END
