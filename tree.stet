@@ -192,7 +192,6 @@ pub fn Tree.path_at(self, index: Int, size: Int) -> List<Node> {
     if last % 2 == 1 { edge = join(level[last - 1], edge) }
     at /= 2
     last /= 2
-    proof tree_lemmas.past_level_rises(past, @levels, height)
     spec past = model.level_above(past)
   }
 

@@ -16,10 +16,7 @@ pub proof fn top_is_root(levels: [List<Node>], height: Int) {
   decreases levels.size - height
   claim root_of(levels[height]) == root_of(levels[levels.size - 1])
 
-  if height + 1 < levels.size {
-    next_level_is_above(levels, height)
-    top_is_root(levels, height + 1)
-  }
+  if height + 1 < levels.size { top_is_root(levels, height + 1) }
 }
 
 // `past` could be this level as it was at an earlier size, since only its last node differs. Above
@@ -34,8 +31,6 @@ pub proof fn past_level_rises(past: [Node], levels: [List<Node>], height: Int) {
   require is_tree(levels), 0 <= height < levels.size, is_past_level(past, levels, height)
   claim is_past_level(level_above(past), levels, height + 1)
   claim if past.size == 1 { level_above(past) == past }
-
-  if height + 1 < levels.size { next_level_is_above(levels, height) }
 }
 
 pub proof fn path_reaches_root(level: [Node], index: Int) {
