@@ -59,6 +59,9 @@ pub fn Auditor.check_proof(self, window: Window, proof: Proof) -> Verdict fails 
   claim terminates
   claim succeeds == absence.is_valid(proof, @signed.head, window)
   claim if succeeds { (result is :empty_so_far) == (proof.later is :log_end) }
+  claim if fails Refusal(refusal) {
+    absence.check_proof(@checked, window, proof) fails Refusal(same) and same == refusal
+  }
 
   absence.check_proof(@checked, window, proof)
 }
