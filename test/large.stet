@@ -24,4 +24,15 @@ fn main() {
 
   Console.print("{size} appends: {built - started}")
   Console.print("{size / 10 + 1} proofs built and checked: {Clock.monotonic() - built}")
+
+  checked = Clock.monotonic()
+  for past in 1..=size by 100 {
+    moment = Moment.from_seconds(2 * (past / 2))
+    window = Window.new(moment, moment)
+    old_head = heads.skip_signature_check(log.head_at(past))
+    verdict = absence.check_proof(old_head, window, log.prove_empty_at(window, past))
+    if verdict is not :empty { panic("wrong verdict at size {past}") }
+  }
+
+  Console.print("{size / 100} more, at earlier sizes: {Clock.monotonic() - checked}")
 }
