@@ -22,14 +22,10 @@ None.
 - An empty log proves any window `:empty_so_far`, by two boundary markers.
 - If a neighbor's path shows that the head covers entries out of order, the proof is refused with
   `:log_unordered`, even if the window is empty.
-- A head or a window proof at an earlier size is exactly what the log gave at that size.
-- Asking for a size beyond the log's fails with the log's size, even if it also asks for growth to a
-  smaller size.
 - A growth proof names no sizes. From the empty head, or between equal sizes, it has no nodes, and
   one that has any is `:not_linked`.
 - Added entries are compared with the latest stamp anywhere under the earlier head, and not with
   each other. So growth from the empty head is never `:out_of_order`.
-- An auditor refuses a head whose signature fails for that reason, whatever else is wrong with it.
 - A head carries no time and no name, so an auditor can't tell how old one is.
 - A key is refused if its modulus is even, if its exponent is even, 1 or not less than the modulus,
   or if its DER makes either one negative.

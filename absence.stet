@@ -1,7 +1,7 @@
 // Proves that an append-only audit log has no entry inside a time window.
 //
 // This module has the proof and the auditor's check of it. `heads` checks a head's signature, and
-// `audit_log` builds proofs.
+// `audit_log` builds proofs. `growth` and `auditor` follow a log from one head to the next.
 
 pub module
 
