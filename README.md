@@ -2,8 +2,8 @@
 
 Proves that an append-only audit log has no entry inside a time window. The log gives the two
 entries that bracket the window, each with its inclusion path, or one entry and a boundary marker at
-either end of the log. The auditor checks them against a signed tree head, and can follow the log from
-one head to the next, with proofs that it only grew.
+either end of the log. The auditor checks them against a signed tree head, and can follow the log
+from one head to the next, with proofs that it only grew.
 
 Add it to a program with `stet add PATH/TO/THIS/FOLDER audit/absence`. It needs no grants.
 
@@ -95,8 +95,9 @@ only an auditor that follows the log catches:
 ## What's left to you
 
 - **Compare heads with other auditors.** A log can show each auditor a different history, and keep
-  each one growing. They only find out by comparing heads. Pass both to `check_growth`, with the
-  log's proof if their sizes differ. Two of one size that differ are a `:fork`.
+  each one growing. They only find out by comparing heads. Two of one size that differ are a
+  `:fork`. If their sizes differ, ask the log for a growth proof, and don't take them to agree until
+  `check_growth` accepts it.
 - **Get the stamps right.** `append` has no limit on how far ahead a stamp is. After one that's far
   in the future, the log refuses every entry until that time, and the period in between audits as
   `:empty`, though events were turned away in it. An auditor that has followed the log that far
@@ -171,10 +172,11 @@ rsa_model.stet define, and those about following also use history.stet's and gro
 
 ## Where the proofs stop
 
-- They're about the heads that one auditor saw. Whoever has the log's key can leave an entry out
-  from the start, drop one before an auditor has seen it, or show another auditor another history.
-  With `check_proof` alone, even an entry that an earlier head had can be dropped, and its window is
-  then `:empty`. So can one that an auditor saw after the head that it restarts from.
+- They're about the heads that one auditor accepted. Whoever has the log's key can leave an entry
+  out from the start, drop one before the auditor has a head that covers it, or show another auditor
+  another history. An auditor that restarts from an old head forgets those that came after it. With
+  `check_proof` alone, even an entry that an earlier head had can be dropped, and its window is then
+  `:empty`.
 - They don't show that a signature is hard to forge, or a collision hard to find. A modulus that's
   prime or easy to factor is still read as a key, and anyone can then sign heads.
 - They take the claims of Stet's SHA-256, big integers and JSON as given.
