@@ -1,0 +1,9 @@
+#!/bin/sh
+# Runs the growth benchmark, which fails if it's too slow. Its time limit is for optimized code, and
+# a .stet script in this folder would be built without optimizing.
+set -e
+
+work=$(mktemp -d)
+trap 'rm -rf "$work"' EXIT
+stet build bench/large_growth.stet -o "$work/large_growth"
+"$work/large_growth"
