@@ -10,7 +10,12 @@ import ./heads { BadSignature, Checked, Head, PublicKey, SignedHead }
 
 // To carry on after a restart, save `signed` and pass it to `new`. An Auditor has no format of its
 // own, since reading one would skip the signature check.
-pub type Auditor { key: PublicKey, pub readonly signed: SignedHead, checked: Checked<Head> }
+pub type Auditor {
+  key: PublicKey,
+  pub readonly signed: SignedHead,
+  checked: Checked<Head>,
+  previous: Checked<Head>?,
+}
   claim @key.verifies(@signed.head.bytes_to_sign(), @signed.signature)
   claim heads.head_of(@checked) == @signed.head
   claim every method { identical(@key, old @key) }
@@ -19,17 +24,22 @@ pub type Auditor { key: PublicKey, pub readonly signed: SignedHead, checked: Che
       or any proof: GrowthProof { growth.is_valid(proof, (old @signed).head, @signed.head) }
   }
 
+// The head that the auditor held before its last move to a larger one.
+pub spec fn Auditor.previous_head(self) -> Head? { heads.head_of(try @previous) }
+
 pub fn Auditor.new(take key: PublicKey, take signed: SignedHead) -> Auditor fails BadSignature
     uses nothing {
   claim never panics
   claim terminates
   claim succeeds == (old key).verifies((old signed).head.bytes_to_sign(), (old signed).signature)
   claim if succeeds {
-    identical(result.key, old key) and result.signed == old signed
+    identical(result.key, old key)
+      and result.signed == old signed
+      and result.previous_head() is none
   }
 
   checked = heads.check_signature(signed, key)
-  Auditor { key, signed, checked }
+  Auditor { key, signed, checked, previous: none }
 }
 
 // Moves to this head if its signature passes, and then its growth. A refusal changes nothing.
@@ -45,23 +55,40 @@ pub fn Auditor.follow(edit self, take signed: SignedHead, proof: GrowthProof)
   claim succeeds == (is_signed and growth.is_valid(proof, held, offered.head))
   claim if fails GrowthRefusal(refusal) { refusal == growth.refusal_of(proof, held, offered.head) }
   claim if succeeds { @signed == offered } else { identical(self, old self) }
+  claim if succeeds {
+    @previous_head()
+      == if offered.head.size > held.size { held } else { (old self).previous_head() }
+  }
 
   checked = heads.check_signature(signed, @key)
   growth.check_growth(@checked, checked, proof)
+  if signed.head.size > @signed.head.size { @previous = @checked }
   @signed = signed
   @checked = checked
 }
 
-// Checks a window's proof against the head that the auditor holds.
+// Checks a window's proof against the head that the auditor holds, and then against its previous
+// head, which only counts if the verdict there is `:empty`. A refusal has the held head's reason.
 pub fn Auditor.check_proof(self, window: Window, proof: Proof) -> Verdict fails Refusal
     uses nothing {
   claim never panics
   claim terminates
-  claim succeeds == absence.is_valid(proof, @signed.head, window)
+  claim succeeds
+    == (absence.is_valid(proof, @signed.head, window)
+      or (@previous_head() is some(head)
+        and absence.is_valid(proof, head, window)
+        and proof.later is :neighbor(_)))
   claim if succeeds { (result is :empty_so_far) == (proof.later is :log_end) }
   claim if fails Refusal(refusal) {
     absence.check_proof(@checked, window, proof) fails Refusal(same) and same == refusal
   }
 
-  absence.check_proof(@checked, window, proof)
+  absence.check_proof(@checked, window, proof) catch refusal {
+    previous = @previous else fail refusal
+
+    // The log has grown past the previous head's end, and may have added an entry in the window.
+    // Only a later neighbor rules that out, since `follow` accepts no entry stamped before it.
+    if proof.later is :log_end { fail refusal }
+    absence.check_proof(previous, window, proof) catch _ { fail refusal }
+  }
 }

@@ -100,3 +100,96 @@ test "a new auditor starts from the saved head, unless that was changed" {
   changed = json.decode<SignedHead>(saved.replace(`"size":4`, `"size":5`))
   expect Auditor.new(key_of(signing_key), changed) fails BadSignature {}
 }
+
+// An auditor that started at the first of these sizes, and moved to each of the others.
+fn auditor_through(sizes: [Size]) -> Auditor {
+  var auditor = auditor_at(sizes[0])
+  for size in sizes[1..] { auditor.offer(day()[..size]) }
+  auditor
+}
+
+// Checks the log's own proof for this window, made against its head of this size.
+fn Auditor.ask(self, window: Window, size: Size) -> Verdict {
+  @check_proof(window, log_with(day()).prove_empty_at(window, size))
+}
+
+fn noon() -> Window { between("11:30", "12:30") }
+
+test "a proof against the previous head is accepted" {
+  auditor = auditor_through([4, 7])
+  expect auditor.ask(noon(), 4) == :empty
+  expect auditor.ask(between("08:00", "09:00"), 4) == :empty
+  expect auditor.signed == signed_at(7)
+}
+
+test "so is one against the head that the auditor moved to" {
+  auditor = auditor_through([4, 7])
+  expect auditor.ask(noon(), 7) == :empty
+  expect auditor.ask(between("19:00", "20:00"), 7) == :empty_so_far
+}
+
+test "only one previous head counts" {
+  auditor = auditor_through([4, 5, 7])
+  expect auditor.ask(noon(), 5) == :empty
+  expect auditor.ask(noon(), each(4, 6)) fails :not_included
+}
+
+test "neither the same head nor a refusal changes the previous head" {
+  var auditor = auditor_through([4, 7])
+  auditor.offer(day())
+  expect auditor.offer(day()[..5]) fails :older
+
+  longer = log_with(day() + [event("h", "19:00")])
+  foreign = sign(longer.head(), vectors.stranger_key, vectors.stranger_exponent)
+  expect auditor.follow(foreign, longer.prove_growth(7, 8)) fails BadSignature {}
+  expect auditor.offer(day() + [event("x", "12:00")]) fails :out_of_order
+
+  expect auditor.ask(noon(), 4) == :empty
+  expect auditor.ask(noon(), 5) fails :not_included
+}
+
+test "a proof against the previous head is refused if it's damaged, or for another window" {
+  auditor = auditor_through([4, 7])
+  proof = log_with(day()).prove_empty_at(noon(), 4)
+  :neighbor(earlier) = proof.earlier else panic("no earlier neighbor")
+  :neighbor(later) = proof.later else panic("no later neighbor")
+  var neighbors = [earlier, later]
+  edit path = neighbors[each(0, 1)].path
+  path[each(0..path.size)].hash[each(0, 31)] ^= 1
+  damaged = Proof { earlier: :neighbor(neighbors[0]), later: :neighbor(neighbors[1]) }
+  expect auditor.check_proof(noon(), damaged) fails :not_included
+  expect auditor.check_proof(between("10:15", "10:45"), proof) fails :not_before
+}
+
+test "a refusal has the held head's reason, where the previous head's differs" {
+  proof = log_with(day()).prove_empty_at(noon(), 4)
+  too_long = between("11:30", "13:30")
+  expect auditor_at(4).check_proof(too_long, proof) fails :not_after
+  expect auditor_through([4, 7]).check_proof(too_long, proof) fails :not_included
+}
+
+test "the previous head isn't saved, and doesn't count without an auditor" {
+  key = key_of(signing_key)
+  saved = json.decode<SignedHead>(json.encode(auditor_through([4, 7]).signed))
+  restarted = Auditor.new(key, saved)
+  expect restarted.ask(noon(), 4) fails :not_included
+  expect restarted.ask(noon(), 7) == :empty
+
+  proof = log_with(day()).prove_empty_at(noon(), 4)
+  expect absence.check_proof(heads.check_signature(saved, key), noon(), proof) fails :not_included
+}
+
+test "the previous head's end marker can't hide an entry that the move added" {
+  var auditor = auditor_at(each(0, 4))
+  size = auditor.signed.head.size
+  around_e = between("14:00", "15:30")
+  expect auditor.ask(around_e, size) == :empty_so_far
+
+  auditor.offer(day())
+  expect auditor.ask(around_e, size) fails :not_adjacent
+}
+
+test "nor does it mark the log's end for a window that's still empty" {
+  asked = each(between("14:00", "14:30"), between("19:00", "20:00"))
+  expect auditor_through([4, 7]).ask(asked, 4) fails :not_adjacent
+}

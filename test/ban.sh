@@ -95,6 +95,7 @@ refused 'unmet-trait: .*json.Json'
 sed -E '/^ *\/\//d; /^import /d; s/(checked|earlier|later): Checked<Head>//g' "$package"/*.stet |
   grep -E '\b(Checked|reveal|sealed)\b|^part ' > seal_lines
 diff - seal_lines <<END
+  previous: Checked<Head>?,
 pub sealed Checked
 pub fn check_signature(signed: SignedHead, key: PublicKey) -> Checked<Head> fails BadSignature
   Checked(signed.head)
