@@ -15,9 +15,11 @@ pub type Auditor {
   pub readonly signed: SignedHead,
   checked: Checked<Head>,
   previous: Checked<Head>?,
+  link: ProofOnly<GrowthProof> = proof_only(GrowthProof { nodes: [] }),
 }
   claim @key.verifies(@signed.head.bytes_to_sign(), @signed.signature)
   claim heads.head_of(@checked) == @signed.head
+  claim if @previous_head() is some(head) { growth.is_valid(@link, head, @signed.head) }
   claim every method { identical(@key, old @key) }
   claim every method {
     @signed == old @signed
@@ -26,6 +28,9 @@ pub type Auditor {
 
 // The head that the auditor held before its last move to a larger one.
 pub spec fn Auditor.previous_head(self) -> Head? { heads.head_of(try @previous) }
+
+// The proof that it was given for that move.
+pub spec fn Auditor.previous_link(self) -> GrowthProof { @link }
 
 pub fn Auditor.new(take key: PublicKey, take signed: SignedHead) -> Auditor fails BadSignature
     uses nothing {
@@ -62,7 +67,11 @@ pub fn Auditor.follow(edit self, take signed: SignedHead, proof: GrowthProof)
 
   checked = heads.check_signature(signed, @key)
   growth.check_growth(@checked, checked, proof)
-  if signed.head.size > @signed.head.size { @previous = @checked }
+  if signed.head.size > @signed.head.size {
+    @previous = @checked
+    @link = proof_only(proof)
+  }
+
   @signed = signed
   @checked = checked
 }

@@ -242,22 +242,64 @@ pub proof fn followed_window_stays_empty(
 
   claim if holder.check_proof(window, proof) returns :empty {
     history.collides_backward(located(hidden), first, moves)
-      or collides_with_proof(traced, proof, first)
+      or collides_with_answer(traced, holder, window, proof)
   }
 
-  if not absence.is_valid(proof, first, window) { return }
   if history.collides_backward(located(hidden), first, moves) { return }
-  if collides_with_proof(traced, proof, first) { return }
   :neighbor(later) = proof.later else return
   history.entry_goes_backward(located(hidden), first, moves)
-  if hidden.index >= first.size {
+  if hidden.index < first.size {
+    answer_hides_nothing(holder, window, proof, traced)
+  } else if absence.is_valid(proof, first, window) {
     growth_lemmas.root_spans(model.leaf(later.entry), later.index, first.size, later.path)
-  } else {
-    growth_lemmas.neighbor_divides(later, traced, first)
-    if proof.earlier is :neighbor(earlier) {
-      growth_lemmas.neighbor_divides(earlier, traced, first)
-    }
+  } else if holder.previous_head() is some(previous) {
+    growth_lemmas.root_spans(model.leaf(later.entry), later.index, previous.size, later.path)
+    growth_lemmas.latest_is_kept(holder.previous_link(), previous, first)
   }
+}
+
+// An auditor accepts no proof for a window that has an entry under the head that it holds, with
+// either verdict, and whichever head the proof was made against.
+pub proof fn answer_hides_nothing(holder: Auditor, window: Window, proof: Proof, hidden: Located) {
+  spec held = holder.signed.head
+
+  require is_under(hidden, held), window.opens <= hidden.entry.time <= window.closes
+
+  claim if holder.check_proof(window, proof) returns _ {
+    collides_with_answer(hidden, holder, window, proof)
+  }
+
+  if collides_with_answer(hidden, holder, window, proof) { return }
+  if absence.is_valid(proof, held, window) {
+    valid_proof_hides_nothing(held, window, proof, hidden)
+    return
+  }
+
+  previous = holder.previous_head() else return
+  :neighbor(later) = proof.later else return
+  if not absence.is_valid(proof, previous, window) { return }
+  link = holder.previous_link()
+  growth_lemmas.entry_is_traced(hidden, link, previous, held)
+  if hidden.index < previous.size {
+    valid_proof_hides_nothing(
+      previous,
+      window,
+      proof,
+      growth_lemmas.traced(hidden, link, previous, held),
+    )
+  } else {
+    // The move added this entry, so it's stamped no earlier than the later neighbor.
+    growth_lemmas.root_spans(model.leaf(later.entry), later.index, previous.size, later.path)
+  }
+}
+
+proof fn valid_proof_hides_nothing(head: Head, window: Window, proof: Proof, item: Located) {
+  require absence.is_valid(proof, head, window), is_under(item, head)
+  require not collides_with_proof(item, proof, head)
+  claim item.entry.time < window.opens or item.entry.time > window.closes
+
+  if proof.earlier is :neighbor(earlier) { growth_lemmas.neighbor_divides(earlier, item, head) }
+  if proof.later is :neighbor(later) { growth_lemmas.neighbor_divides(later, item, head) }
 }
 
 // No two heads have the same bytes to sign.
@@ -319,4 +361,15 @@ spec fn collides_with_proof(item: Located, proof: Proof, head: Head) -> Bool {
       and model.collide(inputs_of(located(earlier), head), inputs_of(item, head)))
     or (proof.later is :neighbor(later)
       and model.collide(inputs_of(located(later), head), inputs_of(item, head)))
+}
+
+// The path of an entry under the auditor's head holds a collision with the proof. If the proof is
+// for the previous head, it may hold one with the growth proof from there instead.
+spec fn collides_with_answer(item: Located, holder: Auditor, window: Window, proof: Proof) -> Bool {
+  held = holder.signed.head
+  if absence.is_valid(proof, held, window) { return collides_with_proof(item, proof, held) }
+  previous = holder.previous_head() else return false
+  link = holder.previous_link()
+  model.collide(inputs_of(item, held), new_inputs(link, previous, held))
+    or collides_with_proof(growth_lemmas.traced(item, link, previous, held), proof, previous)
 }
