@@ -52,6 +52,7 @@ fn catch_up(edit follower: Auditor, signed: SignedHead, proof: GrowthProof) -> T
 }
 
 // The log makes this proof by `prove_empty_at(window, size)`, with the size of the auditor's head.
+// The auditor may have moved while the proof was on its way, as "After a move" says below.
 fn audit(follower: Auditor, window: Window, proof: Proof) -> Verdict {
   follower.check_proof(window, proof)
 }
@@ -92,6 +93,24 @@ only an auditor that follows the log catches:
     stet build demo/main.stet -o tmp/demo
     LOG_KEY="$(openssl genpkey -quiet -algorithm rsa)" tmp/demo
 
+## After a move
+
+An `Auditor` may move while a proof that it asked for is on its way. So it also accepts a proof
+against its *previous head*, the one that it held before its last move to a larger head. The call is
+the same, and you don't say which head the proof is for.
+
+| The proof was made against | The auditor |
+|-|-|
+| The head that it holds | Accepts it, as `:empty` or `:empty_so_far` |
+| Its previous head, where it's `:empty` | Accepts it, as `:empty` |
+| Its previous head, where it's `:empty_so_far` | Refuses it, since the move may have added an entry in the window |
+| Any other head | Refuses it |
+
+A refusal gives the reason that applies against the head held now. For the third row that's
+`:not_adjacent`, which an honest log can get, so ask again under the held head. Being offered the
+same head again doesn't change the previous head, and nor does a refusal. It isn't saved, so an
+auditor that has just started has none.
+
 ## What's left to you
 
 - **Compare heads with other auditors.** A log can show each auditor a different history, and keep
@@ -123,8 +142,8 @@ build if it's used:
 
 ## What's proved
 
-- In an accepted proof, both neighbors have paths to the head's root, at adjacent positions. A
-  marker is accepted only beside the first or the last position, or for an empty log.
+- In an accepted proof, both neighbors have paths to the root of the head that it's for, at adjacent
+  positions. A marker is accepted only beside the first or the last position, or for an empty log.
 - The earlier neighbor is stamped before the window opens, and the later one after it closes.
 - A window that contains an entry gets no accepted proof against that head, and a neighbor can't
   differ from the log's own entry, unless the paths involved hold a SHA-256 collision. The first
@@ -151,7 +170,14 @@ build if it's used:
   spans in the proof.
 - An `Auditor` keeps its key, and only ever holds a head that the key signed. It starts exactly when
   the signature passes, and moves exactly when the signature and the growth do. A refusal changes
-  nothing. It answers a window proof as `check_proof` does for the head that it holds.
+  nothing. It starts with no previous head, and only a move to a larger head changes that, to the
+  head that it left.
+- An `Auditor` accepts exactly the window proofs that `check_proof` accepts against the head that it
+  holds, or calls `:empty` against its previous head, and gives the same verdict. It refuses any
+  other for `check_proof`'s reason against the head that it holds.
+- Whichever of the two heads a proof is for, an `Auditor` doesn't accept it for a window that has an
+  entry with a path under the head that it holds. That holds even if the log is dishonest, unless
+  the paths and proofs involved hold a collision.
 - `check_signature` gives a checked head exactly when the signature is valid by RFC 8017 (PKCS #1
   v1.5, with SHA-256) for the bytes in the table below, and it's the head that was signed. One
   signature can't pass for two heads under one key, unless their bytes are a SHA-256 collision.
