@@ -138,60 +138,71 @@ build if it's used:
     limits
       nobody may use audit/absence/heads.skip_signature_check
 
+If the program already has a `limits` block, put the line in that one.
 `nobody may use other opt-outs` bans it too.
 
 ## What's proved
 
-- In an accepted proof, both neighbors have paths to the root of the head that it's for, at adjacent
-  positions. A marker is accepted only beside the first or the last position, or for an empty log.
+An entry is *under* a head if it has an inclusion path to that head's root. The rules marked † hold
+unless someone has found a SHA-256 collision: a case that broke one would contain a collision.
+
+**Checking a window against one head**
+
+- In an accepted proof, the two neighbors are under the head, and next to each other. A marker is
+  accepted only at its own end of the log.
 - The earlier neighbor is stamped before the window opens, and the later one after it closes.
-- A window that contains an entry gets no accepted proof against that head, and a neighbor can't
-  differ from the log's own entry, unless the paths involved hold a SHA-256 collision. The first
-  holds even if a dishonest log signs unsorted entries: no entry that has a path to the root can be
-  hidden.
-- The builder makes a proof exactly when the window is empty, and the checker accepts it against the
-  log's head. The verdict is `:empty` exactly when the log has an entry after the window.
-- After the verdict `:empty`, all that an `AuditLog` appends is stamped after the window, short of
-  such a collision.
-- No proof gets the refusal `:log_unordered` against an `AuditLog`'s head, again short of a
-  collision.
-- `head_at` and `prove_empty_at` give exactly what `head` and `prove_empty` gave at that size. They
-  and `prove_growth` fail with `BeyondLog` exactly when a size is more than the log's, and give its
-  size.
-- Whatever heads an `Auditor` moves to, an entry that has a path under one that it held has a path
-  under them too, at the same index, and no other entry has one there. After the verdict `:empty`,
-  no entry in that window has a path under any of them. Both hold even if the log is dishonest,
-  unless the paths and proofs involved hold a collision.
-- An `AuditLog` makes a growth proof from any of its sizes to an equal or larger one, and the
-  checker accepts it. Any other proof between those heads is `:not_linked`, short of a collision,
-  and with the smaller head second, every proof is `:older`. So no forged proof gets an honest log
-  accused.
-- `check_growth` gives the first refusal that applies. For `:out_of_order`, that's in terms of the
-  spans in the proof.
-- An `Auditor` keeps its key, and only ever holds a head that the key signed. It starts exactly when
-  the signature passes, and moves exactly when the signature and the growth do. A refusal changes
-  nothing. It starts with no previous head, and only a move to a larger head changes that, to the
-  head that it left.
-- An `Auditor` accepts exactly the window proofs that `check_proof` accepts against the head that it
-  holds, or calls `:empty` against its previous head, and gives the same verdict. It refuses any
-  other for `check_proof`'s reason against the head that it holds.
-- Whichever of the two heads a proof is for, an `Auditor` doesn't accept it for a window that has an
-  entry with a path under the head that it holds. That holds even if the log is dishonest, unless
-  the paths and proofs involved hold a collision.
-- `check_signature` gives a checked head exactly when the signature is valid by RFC 8017 (PKCS #1
-  v1.5, with SHA-256) for the bytes in the table below, and it's the head that was signed. One
-  signature can't pass for two heads under one key, unless their bytes are a SHA-256 collision.
-- `PublicKey.from_der` returns a key exactly when the bytes have the form of an RSA key, and it has
-  their two numbers. That means an odd modulus of 2,048 to 2^46 bits, and an odd exponent that's at
-  least 3 and less than the modulus.
-- `append` adds to the end, and refuses just a backdated entry, which changes nothing. A log stays
+- No proof is accepted for a window that has an entry under the head, even if a dishonest log signs
+  unsorted entries. †
+
+**An honest log, kept in an `AuditLog`**
+
+- `append` adds to the end, and refuses only a backdated entry, which changes nothing. The log stays
   in timestamp order, and none of its methods changes or removes an entry.
-- `Backdated` gives the last entry's time, and `NotEmpty` the index of the first entry in the
-  window.
+- Each of its entries is under its head.
+- A neighbor that's accepted against its head is the entry that it has at that index. †
+- It makes a proof exactly when the window is empty, and that proof is accepted against its head.
+  The verdict is `:empty` exactly when it has an entry after the window.
+- After the verdict `:empty`, all that it appends is stamped after the window. †
+- `head_at` and `prove_empty_at` give exactly what `head` and `prove_empty` gave at that size.
+- It makes a growth proof from any of its sizes to an equal or larger one, and that proof is
+  accepted.
+- No forged proof gets it accused. A window proof is never `:log_unordered`. A growth proof other
+  than its own is `:not_linked`, or `:older` if the smaller head is given second. †
+- A call fails with `BeyondLog` exactly when it asks for more than the log's size.
+- `BeyondLog` gives the log's size, `Backdated` the last entry's time, and `NotEmpty` the index of
+  the window's first entry.
+
+**An `Auditor`, even if the log is dishonest**
+
+- It keeps its key, and only holds a head whose signature passes with that key. It starts exactly
+  when the signature passes, and moves exactly when the growth proof does too. A refusal changes
+  nothing.
+- `check_growth` gives the first refusal that applies, in the order of the table in "Using it". For
+  `:out_of_order`, it goes by the earliest and latest stamps that the two heads commit to. That
+  those give the same answer as reading the entries is only tested.
+- An entry under a head that it has held is under every head that it moves to, at the same index,
+  and no other entry is at that index. †
+- It starts with no previous head. On a move to a larger head, the one that it left becomes its
+  previous head, and nothing else changes that.
+- It accepts exactly the window proofs that `check_proof` accepts against the head that it holds, or
+  calls `:empty` against its previous head, and gives the same verdict. It refuses any other for
+  `check_proof`'s reason against the head that it holds.
+- It accepts no proof, against either head, for a window that has an entry under the head that it
+  holds. †
+- Once it has called a window `:empty`, no head that it moves to has an entry in that window. †
+
+**Signatures, keys and input**
+
+- `check_signature` accepts a head exactly when its signature is valid by RFC 8017 (PKCS #1 v1.5,
+  with SHA-256) for the bytes in "The hashes", and returns that same head.
+- One signature can't pass for two heads under one key. †
+- `PublicKey.from_der` returns a key exactly when the bytes have the form of an RSA key, with an odd
+  modulus of 2,048 to 2^46 bits, and an odd exponent that's at least 3 and less than the modulus.
+  The key has those two numbers.
 - A `Proof`, a `GrowthProof` and a `SignedHead` read back from their JSON unchanged.
-- `check_signature`, `check_proof`, `check_growth`, `PublicKey.from_der` and an `Auditor`'s calls
-  end, and never panic, whatever they're given. The same goes for the log's `append` and the calls
-  that give its heads and proofs, and for `json.decode` of those three types.
+- These calls end, and never panic, whatever they're given: `check_signature`, `check_proof`,
+  `check_growth`, `PublicKey.from_der`, an `Auditor`'s calls, the log's `append` and its calls that
+  give heads and proofs, and `json.decode` of a `Proof`, a `GrowthProof` or a `SignedHead`.
 
 The laws that span both sides are in proved.stet. The claims use the terms that model.stet and
 rsa_model.stet define, and those about following also use history.stet's and growth_lemmas.stet's.
@@ -203,6 +214,8 @@ rsa_model.stet define, and those about following also use history.stet's and gro
   another history. An auditor that restarts from an old head forgets those that came after it. With
   `check_proof` alone, even an entry that an earlier head had can be dropped, and its window is then
   `:empty`.
+- They show what a head commits to, and not that the log still stores those entries or will hand
+  them over.
 - They don't show that a signature is hard to forge, or a collision hard to find. A modulus that's
   prime or easy to factor is still read as a key, and anyone can then sign heads.
 - They take the claims of Stet's SHA-256, big integers and JSON as given.
