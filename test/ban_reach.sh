@@ -1,16 +1,20 @@
 #!/bin/sh
-# Follows README.md's directions for the ban in new projects, to show that it reaches every program.
+# Follows README.md's directions for the ban in new projects. Every program in them has to build as
+# it is, and none may build with the marked call, from either of two copies of the package.
 set -e
 
 package=$PWD
 work=$(mktemp -d)
 trap 'rm -rf "$work"' EXIT
+copies='audit/absence other/absence'
+call='heads.head_of(heads.skip_signature_check(heads.Head { size: 0, root: none })).size'
+status=0
 
-# Makes a new project from the starter $1, and adds the package.
+# Makes a new project from the starter that the arguments name, and adds the package twice.
 new_project() {
   cd "$(mktemp -d -p "$work")"
-  stet new . $1 > /dev/null
-  stet add "$package" audit/absence > /dev/null
+  stet new . "$@" > /dev/null
+  for copy in $copies; do stet add "$package" "$copy" > /dev/null; done
 }
 
 # README.md's directions: its line goes in the block that's already there.
@@ -19,24 +23,55 @@ ban() {
   sed -i "/^limits src\/main.stet/a\\$line" package.stet
 }
 
-# The build with these arguments has to fail, because of the marked call.
-refused() {
-  if stet build "$@" > output 2>&1; then
-    echo "$1 was built with the marked call"
-    exit 1
-  fi
-  grep -q 'error: over-limits: .*skip_signature_check' output || { cat output; exit 1; }
+# The file $1 belongs to the program that the other arguments build. This puts the marked call in
+# its main, its view or its export.
+check_banned() {
+  file=$1
+  shift
+  stet build --dev "$@" > output 2>&1 || { cat output; exit 1; }
+
+  cp "$file" original
+  for copy in $copies; do
+    sed -e "0,/^import /s||import $copy/heads\n&|" \
+      -e "/^fn main()/a\\  Console.print(\"{$call}\")" \
+      -e "s|<h1>{error.message}|&{$call}|" \
+      -e "/^export fn /s|{ 0 }|{ $call }|" original > "$file"
+    if stet build "$@" > output 2>&1; then
+      echo "$file was built with the marked call from $copy"
+      status=1
+    else
+      grep -q "error: over-limits: .*$copy/heads.skip_signature_check" output ||
+        { cat output; exit 1; }
+    fi
+  done
+  mv original "$file"
 }
 
 new_project tool
 stet new src/report tool > /dev/null
+mkdir hosts
+cat > hosts/library.stet <<END
+import audit/absence
+
+export fn size() -> Size { 0 }
+END
 ban
-cat > src/report/main.stet <<END
+check_banned src/main.stet src/main.stet -o tmp/main
+check_banned src/report/main.stet src/report/main.stet -o tmp/report
+check_banned hosts/library.stet hosts/library.stet --lib js -o tmp/library
+
+# A harness's tests still run.
+cat > src/report/main.tests <<END
 import audit/absence/heads
 
-fn main() {
-  checked = heads.skip_signature_check(heads.Head { size: 0, root: none })
-  Console.print("size {heads.head_of(checked).size}")
-}
+test "a harness skips the signature check" { expect $call == 0 }
 END
-refused src/report/main.stet -o tmp/report
+stet test --only 'a harness' > output 2>&1 || { cat output; exit 1; }
+grep -q '1 test passed' output || { cat output; exit 1; }
+
+new_project web full-stack
+ban
+check_banned src/main.stet src/main.stet -o tmp/main
+check_banned site/src/app.stet site
+
+exit $status
