@@ -24,6 +24,7 @@
 8. An honest log's growth proof is always accepted, and no forged proof gets an honest log accused.
 9. An auditor accepts every proof that passes against the head that it holds, with the same verdict.
    It accepts none that fails against both that head and its previous one.
+10. A program that's banned as README.md says doesn't build if it uses the marked call.
 
 For an auditor, the head in rule 1 and the log in rule 2 are those that it holds now.
 

@@ -132,14 +132,42 @@ auditor that has just started has none.
 
 `check_proof` and `check_growth` take each head as a `Checked<Head>`, which only `heads` can make. A
 test harness that has no keys gets one from `heads.skip_signature_check(head)`. An `Auditor` always
-checks signatures. A production auditor bans the marked call in its package.stet, and then doesn't
-build if it's used:
+checks signatures.
 
-    limits
-      nobody may use audit/absence/heads.skip_signature_check
+A production auditor bans the marked call in its package.stet, and then doesn't build if it's used.
+Tests may still use it. **The ban covers only the programs of the `limits` block that it's in,** and
+each command, server, web page and library that you ship counts as a program.
 
-If the program already has a `limits` block, put the line in that one.
-`nobody may use other opt-outs` bans it too.
+1. Add the line `nobody may use other opt-outs` to every `limits` block. It covers each copy of the
+   package that you add, under any name. A line that names the call would cover only one.
+2. Give each program that has no block a new one, with that line. `stet new` writes none for a
+   second command. A block names a command's main file, or a page's or a library's folder. So with
+   two commands and a page, and leaving out the blocks' other lines, you'd have:
+
+       limits src/main.stet
+         nobody may use other opt-outs
+
+       limits src/report/main.stet
+         nobody may use other opt-outs
+
+       limits site
+         nobody may use other opt-outs
+
+3. Build each program. The line bans other packages' opt-outs too, so if the build refuses one that
+   you need, allow just that one, by the `only` line that the error gives. Never do that for
+   `skip_signature_check`. A new full-stack app with accounts needs this in its server's block:
+
+       only src/account_mail may use Transport.implement
+
+The ban can't reach these by itself:
+
+- **A program that you add later.** Nothing warns you that it isn't banned, so repeat the steps.
+- **The package's files, if you copy them** among your own or into a `trusted` folder. Use `stet add`
+  instead, or also name that copy's call in every block, as in
+  `nobody may use src/vendor/heads.skip_signature_check`.
+
+`stet needs FILE` lists the opt-outs that a program uses, whether or not it's banned. Before you
+ship, check that it doesn't list `skip_signature_check` for any main file, or for a page's folder.
 
 ## What's proved
 
@@ -226,8 +254,10 @@ rsa_model.stet define, and those about following also use history.stet's and gro
 
 - That the models say what the standards do. Keys, signatures and hashes from other implementations
   are tried, and the tree is compared with RFC 9162's definition.
-- That the ban stops a build, and that `check_signature` and the marked call are the only ways to
-  get a `Checked<Head>`. That no other package can change or decode an `Auditor`.
+- That the ban stops a build. A script follows the steps above in new projects, with commands, a
+  library, a server and a page.
+- That `check_signature` and the marked call are the only ways to get a `Checked<Head>`, and that no
+  other package can change or decode an `Auditor`.
 - The JSON's layout, and which reason `check_proof` gives, apart from the rule on `:log_unordered`
   above.
 - That a dishonest log which hashes correctly gets the refusal that reading its entries would give.

@@ -2,6 +2,8 @@
 # Builds README.md's example as a production auditor would, under README.md's ban, and runs it.
 set -e
 
+. test/readme_parts
+
 package=$PWD
 work=$(mktemp -d)
 trap 'rm -rf "$work"' EXIT
@@ -9,8 +11,7 @@ cd "$work"
 mkdir src
 cp "$package/package.stet" .
 stet add "$package" audit/absence
-sed -n '/^    limits$/,/^$/s/^    //p' "$package/README.md" >> package.stet
-grep -q 'nobody may use' package.stet
+printf 'limits src/main.stet\n  %s\n' "$ban_line" >> package.stet
 
 sed -n '/^```stet$/,/^```$/p' "$package/README.md" | grep -v '^```' > src/main.stet
 cat >> src/main.stet <<'END'
