@@ -193,3 +193,13 @@ test "nor does it mark the log's end for a window that's still empty" {
   asked = each(between("14:00", "14:30"), between("19:00", "20:00"))
   expect auditor_through([4, 7]).ask(asked, 4) fails :not_adjacent
 }
+
+test "an honest answer that a move overtook isn't refused as a forged one is" {
+  auditor = auditor_through([4, 7])
+  _ = auditor.ask(between("19:00", "20:00"), 4) catch refusal {
+    expect "{refusal}" == "the proof is out of date, so ask again under the head held now"
+    return
+  }
+
+  panic("it was accepted")
+}
