@@ -51,6 +51,7 @@ pub table Refusal | reason: Str {
   not_after       | "the later neighbor isn't stamped after the window closes"
   not_included    | "a neighbor's path doesn't lead to the head"
   log_unordered   | "the head covers entries that aren't in timestamp order"
+  out_of_date     | "the proof is out of date, so ask again under the head held now"
 }
 
 Refusal is Shown {

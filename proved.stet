@@ -302,6 +302,20 @@ proof fn valid_proof_hides_nothing(head: Head, window: Window, proof: Proof, ite
   if proof.later is :neighbor(later) { growth_lemmas.neighbor_divides(later, item, head) }
 }
 
+// An honest log's proof against an auditor's held or previous head is never taken for a forged one.
+pub proof fn honest_answer_is_not_blamed(
+  log: AuditLog,
+  holder: Auditor,
+  window: Window,
+  head: Head,
+) {
+  require is_head_of(log, head), holder.signed.head == head or holder.previous_head() == head
+  claim if log.prove_empty_at(window, head.size) returns proof {
+    holder.check_proof(window, proof) returns _
+      or holder.check_proof(window, proof) fails :out_of_date
+  }
+}
+
 // No two heads have the same bytes to sign.
 pub proof fn heads_are_signed_apart(a: Head, b: Head) {
   claim if a.bytes_to_sign() == b.bytes_to_sign() { a == b }
