@@ -1,14 +1,7 @@
 # Notes
 
 ## Open questions about the spec
-- Should an auditor accept an `:empty_so_far` proof against its previous head? The ticket "Accept an
-  answer that was on its way when the auditor moved" says that any proof against that head counts as
-  one against the head held now. For a proof that ends in the `:log_end` marker, that clashes with
-  rules 1 and 2: the log no longer ends there, and the move may have added an entry in the window.
-  With entries up to 13:00 under the previous head and one at 15:00 under the held one, it would
-  pass 14:00 to 15:30. So the rules are kept, and such a proof is refused as before, even if its
-  window is still empty. To accept it safely, `check_proof` would have to tell its caller that the
-  verdict is only about the previous head.
+None.
 
 ## Rules that must always hold
 1. No window that contains an entry gets an accepted proof against that head.
@@ -25,6 +18,8 @@
 9. An auditor accepts every proof that passes against the head that it holds, with the same verdict.
    It accepts none that fails against both that head and its previous one.
 10. A program that's banned as README.md says doesn't build if it uses the marked call.
+11. An honest log's proof against an auditor's held or previous head is either accepted or refused
+    as `:out_of_date`.
 
 For an auditor, the head in rule 1 and the log in rule 2 are those that it holds now.
 
@@ -40,7 +35,9 @@ For an auditor, the head in rule 1 and the log in rule 2 are those that it holds
   each other. So growth from the empty head is never `:out_of_order`.
 - An auditor's previous head is the one that it held before its last move to a larger head. A new
   auditor has none. A proof that's `:empty` against it is accepted as `:empty`.
-- An auditor refuses a window proof with the reason that the head it holds gives.
+- A proof that's `:empty_so_far` against the previous head is refused as `:out_of_date`, even if its
+  window is still empty, or opens after the held head's latest stamp. An auditor refuses any other
+  window proof with the reason that the head it holds gives.
 - A head carries no time and no name, so an auditor can't tell how old one is.
 - A key is refused if its modulus is even, if its exponent is even, 1 or not less than the modulus,
   or if its DER makes either one negative.

@@ -103,13 +103,16 @@ the same, and you don't say which head the proof is for.
 |-|-|
 | The head that it holds | Accepts it, as `:empty` or `:empty_so_far` |
 | Its previous head, where it's `:empty` | Accepts it, as `:empty` |
-| Its previous head, where it's `:empty_so_far` | Refuses it, since the move may have added an entry in the window |
+| Its previous head, where it's `:empty_so_far` | Refuses it as `:out_of_date`, since the move may have added an entry in the window |
 | Any other head | Refuses it |
 
-A refusal gives the reason that applies against the head held now. For the third row that's
-`:not_adjacent`, which an honest log can get, so ask again under the held head. Being offered the
-same head again doesn't change the previous head, and nor does a refusal. It isn't saved, so an
-auditor that has just started has none.
+`:out_of_date` accuses nobody, and says nothing of whether the window is empty. Ask again under the
+held head. Any other refusal gives the reason that applies against that head. An honest log's answer
+can still get one of those if the auditor moved twice while it was on its way, or restarted from a
+later head.
+
+Being offered the same head again doesn't change the previous head, and nor does a refusal. It isn't
+saved, so an auditor that has just started has none.
 
 ## What's left to you
 
@@ -181,6 +184,7 @@ unless someone has found a SHA-256 collision: a case that broke one would contai
 - The earlier neighbor is stamped before the window opens, and the later one after it closes.
 - No proof is accepted for a window that has an entry under the head, even if a dishonest log signs
   unsorted entries. †
+- No proof is refused as `:out_of_date`.
 
 **An honest log, kept in an `AuditLog`**
 
@@ -196,6 +200,7 @@ unless someone has found a SHA-256 collision: a case that broke one would contai
   accepted.
 - No forged proof gets it accused. A window proof is never `:log_unordered`. A growth proof other
   than its own is `:not_linked`, or `:older` if the smaller head is given second. †
+- Its proof against an auditor's held or previous head is accepted, or else is `:out_of_date`.
 - A call fails with `BeyondLog` exactly when it asks for more than the log's size.
 - `BeyondLog` gives the log's size, `Backdated` the last entry's time, and `NotEmpty` the index of
   the window's first entry.
@@ -213,8 +218,9 @@ unless someone has found a SHA-256 collision: a case that broke one would contai
 - It starts with no previous head. On a move to a larger head, the one that it left becomes its
   previous head, and nothing else changes that.
 - It accepts exactly the window proofs that `check_proof` accepts against the head that it holds, or
-  calls `:empty` against its previous head, and gives the same verdict. It refuses any other for
-  `check_proof`'s reason against the head that it holds.
+  calls `:empty` against its previous head, and gives the same verdict.
+- It refuses a proof as `:out_of_date` exactly when `check_proof` calls it `:empty_so_far` against
+  its previous head. Any other refusal has `check_proof`'s reason against the head that it holds.
 - It accepts no proof, against either head, for a window that has an entry under the head that it
   holds. †
 - Once it has called a window `:empty`, no head that it moves to has an entry in that window. †
@@ -258,8 +264,8 @@ rsa_model.stet define, and those about following also use history.stet's and gro
   library, a server and a page.
 - That `check_signature` and the marked call are the only ways to get a `Checked<Head>`, and that no
   other package can change or decode an `Auditor`.
-- The JSON's layout, and which reason `check_proof` gives, apart from the rule on `:log_unordered`
-  above.
+- The JSON's layout, and which reason `check_proof` gives, apart from the rules on `:log_unordered`
+  and `:out_of_date` above.
 - That a dishonest log which hashes correctly gets the refusal that reading its entries would give.
 - That the example above builds under the ban, and runs. Its script and the demo's need `openssl`.
 - Speed. A log of a million short entries took 2 s to build and 150 MB, and building and checking a

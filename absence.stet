@@ -45,6 +45,7 @@ pub Proof is Json
 // one inside it, or may have since it signed that head.
 pub type Verdict = empty | empty_so_far
 
+// Only an `Auditor` gives `:out_of_date`. It accuses nobody, and says nothing about the window.
 pub table Refusal | reason: Str {
   not_adjacent    | "the proof's two sides aren't next to each other in the log"
   not_before      | "the earlier neighbor isn't stamped before the window opens"
@@ -66,6 +67,7 @@ pub fn check_proof(checked: Checked<Head>, window: Window, proof: Proof) -> Verd
   claim terminates
   claim succeeds == is_valid(proof, heads.head_of(checked), window)
   claim if succeeds { (result is :empty_so_far) == (proof.later is :log_end) }
+  claim never (fails :out_of_date)
 
   head = heads.head_of(checked)
   gap_start = if proof.earlier is :neighbor(earlier) { earlier.index + 1 } else { 0 }

@@ -19,7 +19,9 @@ pub type Auditor {
 }
   claim @key.verifies(@signed.head.bytes_to_sign(), @signed.signature)
   claim heads.head_of(@checked) == @signed.head
-  claim if @previous_head() is some(head) { growth.is_valid(@link, head, @signed.head) }
+  claim if @previous_head() is some(head) {
+    head.size < @signed.head.size and growth.is_valid(@link, head, @signed.head)
+  }
   claim every method { identical(@key, old @key) }
   claim every method {
     @signed == old @signed
@@ -77,27 +79,30 @@ pub fn Auditor.follow(edit self, take signed: SignedHead, proof: GrowthProof)
 }
 
 // Checks a window's proof against the head that the auditor holds, and then against its previous
-// head, which only counts if the verdict there is `:empty`. A refusal has the held head's reason.
+// head. A proof that's only `:empty_so_far` there is `:out_of_date`. Any other refusal has the held
+// head's reason.
 pub fn Auditor.check_proof(self, window: Window, proof: Proof) -> Verdict fails Refusal
     uses nothing {
+  spec was_valid = @previous_head() is some(head) and absence.is_valid(proof, head, window)
+
   claim never panics
   claim terminates
   claim succeeds
     == (absence.is_valid(proof, @signed.head, window)
-      or (@previous_head() is some(head)
-        and absence.is_valid(proof, head, window)
-        and proof.later is :neighbor(_)))
+      or (was_valid and proof.later is :neighbor(_)))
   claim if succeeds { (result is :empty_so_far) == (proof.later is :log_end) }
-  claim if fails Refusal(refusal) {
+  claim (fails :out_of_date) == (was_valid and proof.later is :log_end)
+  claim if fails Refusal(refusal) and refusal is not :out_of_date {
     absence.check_proof(@checked, window, proof) fails Refusal(same) and same == refusal
   }
 
   absence.check_proof(@checked, window, proof) catch refusal {
     previous = @previous else fail refusal
+    verdict = absence.check_proof(previous, window, proof) catch _ { fail refusal }
 
     // The log has grown past the previous head's end, and may have added an entry in the window.
     // Only a later neighbor rules that out, since `follow` accepts no entry stamped before it.
-    if proof.later is :log_end { fail refusal }
-    absence.check_proof(previous, window, proof) catch _ { fail refusal }
+    if verdict is :empty_so_far { fail :out_of_date }
+    verdict
   }
 }

@@ -186,20 +186,60 @@ test "the previous head's end marker can't hide an entry that the move added" {
   expect auditor.ask(around_e, size) == :empty_so_far
 
   auditor.offer(day())
-  expect auditor.ask(around_e, size) fails :not_adjacent
+  expect auditor.ask(around_e, size) fails :out_of_date
 }
+
+fn evening() -> Window { between("19:00", "20:00") }
 
 test "nor does it mark the log's end for a window that's still empty" {
-  asked = each(between("14:00", "14:30"), between("19:00", "20:00"))
-  expect auditor_through([4, 7]).ask(asked, 4) fails :not_adjacent
+  asked = each(between("14:00", "14:30"), evening())
+  var auditor = auditor_at(4)
+  expect auditor.ask(asked, 4) == :empty_so_far
+
+  auditor.offer(day())
+  expect auditor.ask(asked, 4) fails :out_of_date
 }
 
-test "an honest answer that a move overtook isn't refused as a forged one is" {
-  auditor = auditor_through([4, 7])
-  _ = auditor.ask(between("19:00", "20:00"), 4) catch refusal {
-    expect "{refusal}" == "the proof is out of date, so ask again under the head held now"
-    return
-  }
+expect "{Refusal.out_of_date}" == "the proof is out of date, so ask again under the head held now"
 
-  panic("it was accepted")
+test "asking again under the held head gets a verdict" {
+  auditor = auditor_through([4, 7])
+  expect auditor.ask(between("14:00", "14:30"), 7) == :empty
+  expect auditor.ask(evening(), 7) == :empty_so_far
+}
+
+test "an end marker isn't out of date if its proof is damaged, or for another window" {
+  auditor = auditor_through([4, 7])
+  proof = log_with(day()).prove_empty_at(evening(), 4)
+  :neighbor(last) = proof.earlier else panic("no earlier neighbor")
+  var damaged = last
+  damaged.path[each(0..last.path.size)].hash[each(0, 31)] ^= 1
+  expect auditor.check_proof(evening(), Proof {
+    ..proof,
+    earlier: :neighbor(damaged),
+  }) fails :not_adjacent
+
+  expect auditor.check_proof(between("12:30", "13:30"), proof) fails :not_adjacent
+}
+
+test "nor is a proof that skips an entry" {
+  auditor = auditor_through([4, 7])
+  log = log_with(day())
+  skipping = each(
+    Proof { earlier: :neighbor(log.inclusion(2, 4)), later: :log_end },
+    Proof { earlier: :neighbor(log.inclusion(2, 7)), later: :neighbor(log.inclusion(4, 7)) },
+  )
+
+  expect auditor.check_proof(between("12:30", "13:30"), skipping) fails :not_adjacent
+}
+
+test "only a proof against the previous head is out of date" {
+  expect auditor_through([4, 5, 7]).ask(evening(), 5) fails :out_of_date
+  expect auditor_through([4, 5, 7]).ask(evening(), 4) fails :not_adjacent
+  expect auditor_through([0, 7]).ask(between("09:00", "19:00"), 0) fails :out_of_date
+  expect auditor_at(7).ask(evening(), 4) fails :not_adjacent
+
+  alone = heads.check_signature(signed_at(7), key_of(signing_key))
+  proof = log_with(day()).prove_empty_at(evening(), 4)
+  expect absence.check_proof(alone, evening(), proof) fails :not_adjacent
 }
