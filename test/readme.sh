@@ -13,7 +13,7 @@ cp "$package/package.stet" .
 stet add "$package" audit/absence
 printf 'limits src/main.stet\n  %s\n' "$ban_line" >> package.stet
 
-sed -n '/^```stet$/,/^```$/p' "$package/README.md" | grep -v '^```' > src/main.stet
+example 'Using it' > src/main.stet
 cat >> src/main.stet <<'END'
 
 fn main() {

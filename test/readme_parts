@@ -6,3 +6,9 @@ ban_line=$(sed -n 's/^1\. Add the line `\([^`]*\)`.*/\1/p' "$readme")
 mail_line=$(sed -n 's/^ *\(only src\/account_mail .*\)/\1/p' "$readme")
 copied_files_line=$(sed -n 's/.*`\(nobody may use src\/vendor[^`]*\)`.*/\1/p' "$readme")
 : "${ban_line:?}" "${mail_line:?}" "${copied_files_line:?}"
+
+# Prints the code in the section whose title is $1, and fails if it has none.
+example() {
+  sed -n "/^## $1\$/,/^## /p" "$readme" | sed -n '/^```stet$/,/^```$/p' | grep -v '^```' ||
+    { echo "README.md has no example under \"$1\"" >&2; return 1; }
+}

@@ -1,0 +1,57 @@
+#!/bin/sh
+# Builds README.md's server, under README.md's ban, and has several callers use it at once. An append
+# to a million entries may take at most ten times as long as one to a thousand.
+set -e
+
+. test/readme_parts
+
+package=$PWD
+work=$(mktemp -d)
+started=
+trap 'kill $started 2> /dev/null || true; wait; rm -rf "$work"' EXIT
+cd "$work"
+stet new . server empty > /dev/null
+stet add "$package" audit/absence > /dev/null
+sed -i "/^limits/a\\  $ban_line" package.stet
+
+example 'In a server' > src/main.stet
+cat >> src/main.stet <<'END'
+
+fn main() {
+  var log = AuditLog.new()
+  for i in 0..(Env.get("SIZE")?.to_int() else panic("set SIZE")) {
+    log.append(Entry { time: Moment.from_seconds(2 * i), payload: "event {i}".into_bytes() })
+  }
+
+  serve(log)
+}
+END
+stet build
+(cd "$package" && stet build test/server/callers.stet -o "$work/callers")
+
+LOG_KEY=$(openssl genpkey -quiet -algorithm rsa)
+TOKEN=$(openssl rand -hex 16)
+export LOG_KEY TOKEN TOKENS="callers:$TOKEN"
+
+# Starts a server of $1 entries on the port $2, and waits until it's listening.
+start_server() {
+  SIZE=$1 PORT=$2 timeout 600 tmp/main > "server_$1" 2>&1 &
+  started="$started $!"
+  until grep -qs '^ready' "server_$1"; do
+    kill -0 $! || { cat "server_$1"; exit 1; }
+    sleep 0.1
+  done
+}
+
+start_server 1000 "$PORT"
+start_server 1000000 $((PORT + 1))
+
+# The two runs go side by side, so that a slow or busy machine holds both back alike.
+SIZE=1000 URL=http://127.0.0.1:$PORT timeout 300 ./callers > small &
+small_run=$!
+started="$started $!"
+SIZE=1000000 URL=http://127.0.0.1:$((PORT + 1)) timeout 300 ./callers > large
+wait $small_run
+
+echo "an append took $(cat small) µs from a thousand entries, and $(cat large) µs from a million"
+test "$(cat large)" -le $((10 * $(cat small)))
