@@ -114,6 +114,113 @@ later head.
 Being offered the same head again doesn't change the previous head, and nor does a refusal. It isn't
 saved, so an auditor that has just started has none.
 
+## In a server
+
+Hold the log behind a `locked port`, which changes it in place. Several callers can then append and
+ask for proofs at once, and an append takes about 2 µs, at a thousand entries or a million.
+
+**Don't keep it in `shared_state`,** where a server's state usually goes. Each change there copies
+the whole log, so an append takes 2 to 10 ms at 100,000 entries, and 20 to 90 ms at a million,
+depending on the machine. That stays slow, since only its own tables and queues escape the copy.
+
+```stet
+import cores
+import error
+import json { Json }
+import keys { Key, Keys }
+import settings
+import audit/absence { Entry, Proof, Window }
+import audit/absence/audit_log { AuditLog, Backdated, BeyondLog, NotEmpty, Shrinks }
+import audit/absence/growth { GrowthProof }
+import audit/absence/heads { Head, SignedHead }
+import server/auth
+import server/config
+import server/http { SignedIn }
+import server/verbs { Verbs }
+
+// Each of these methods holds the lock from start to finish.
+locked port Audit = HeldLog { record, answer, update }
+
+type HeldLog { log: AuditLog }
+
+data Receipt is Json { index: Size, time: Moment }
+
+// Read the clock in here. Otherwise another caller could get in first with a later stamp, and this
+// entry would be refused.
+fn HeldLog.record(edit self, take payload: List<u8>) -> Receipt fails Backdated {
+  receipt = Receipt { index: @log.entries.size, time: Clock.now() }
+  @log.append(Entry { time: receipt.time, payload })
+  receipt
+}
+
+// Get a head and its proof in one call, since the log can grow between two.
+fn HeldLog.answer(self, window: Window) -> (Head, Proof) fails NotEmpty {
+  (@log.head(), @log.prove_empty(window))
+}
+
+fn HeldLog.update(self, held: Size) -> (Head, GrowthProof) fails BeyondLog | Shrinks {
+  (@log.head(), @log.prove_growth(held, @log.entries.size))
+}
+
+// Signing is slow, so it comes after the lock is released.
+fn sign(head: Head) -> SignedHead {
+  :ok(signature) = Keys.sign_with(settings.Given<Key>.get(), :rsa_sha256, head.bytes_to_sign())
+    else fail error.other("can't sign")
+  SignedHead { head, signature }
+}
+
+data Asked is http.Query { opens: Moment, closes: Moment }
+data Answer is Json { signed: SignedHead, proof: Proof }
+data Update is Json { signed: SignedHead, proof: GrowthProof }
+
+fn post_entry(_: SignedIn<Text>, body: http.Body) -> Receipt {
+  Audit.record(copy body.bytes) catch _ { fail error.conflict(code: "backdated") }
+}
+
+fn get_answer(_: SignedIn<Text>, asked: Asked) -> Answer {
+  window = Window.new(asked.opens, asked.closes) catch _ { fail error.bad_request("reversed") }
+  (head, proof) = Audit.answer(window) catch _ { fail error.conflict(code: "not_empty") }
+  Answer { signed: sign(head), proof }
+}
+
+fn get_update(_: SignedIn<Text>, held: Size) -> Update {
+  (head, proof) = Audit.update(held) catch _ { fail error.conflict(code: "beyond_log") }
+  Update { signed: sign(head), proof }
+}
+
+// Your `main` loads the log, and calls this.
+fn serve(take log: AuditLog) {
+  port = settings.port("PORT") else 8080
+  tokens = config.tokens_from_env("TOKENS")
+  private_key = Keys.get_private_key("LOG_KEY") else fail settings.invalid("LOG_KEY", "is required")
+
+  // This goes around `cores.each`. Inside it, each core would have a log of its own.
+  with Audit = HeldLog { log }, settings.Given = settings.give(private_key) {
+    cores.each(config.core_count(port), _ => {
+      http.serve(
+        "127.0.0.1",
+        port,
+        http.Config {},
+        request => auth.by_token(request.bearer(), tokens),
+        http.json_errors,
+        router => {
+          router.write("POST /entries", post_entry)
+          router.read_with_access("GET /answer", get_answer)
+          router.read_with_access("GET /update/:held", get_update)
+        },
+      )
+    })
+  }
+}
+```
+
+- This goes in the src/main.stet of `stet new DIR server empty`. TOKENS holds `name:token` pairs,
+  and LOG_KEY the private key in PEM. Anyone with a token may append, and can read entries by asking
+  for proofs, so give it your own rules on who may call.
+- Nothing here saves the log, so it's lost when the server stops.
+- Nothing is rolled back under the lock, and a panic in `record` would end the server. `append` never
+  panics, and changes nothing if it fails, so do any other work outside that method.
+
 ## What's left to you
 
 - **Compare heads with other auditors.** A log can show each auditor a different history, and keep
@@ -267,7 +374,8 @@ rsa_model.stet define, and those about following also use history.stet's and gro
 - The JSON's layout, and which reason `check_proof` gives, apart from the rules on `:log_unordered`
   and `:out_of_date` above.
 - That a dishonest log which hashes correctly gets the refusal that reading its entries would give.
-- That the example above builds under the ban, and runs. Its script and the demo's need `openssl`.
+- That both examples above build under the ban, and run. The server is called by two writers and an
+  auditor at once. Their scripts and the demo's need `openssl`.
 - Speed. A log of a million short entries took 2 s to build and 150 MB, and building and checking a
   proof took 8 µs. Getting two of its heads, and building, sending and checking their growth proof,
   took 12 µs, and the longest such proof was under 3 KB of JSON.
