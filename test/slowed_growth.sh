@@ -1,0 +1,22 @@
+#!/bin/sh
+# Tests the growth benchmark itself. It has to fail on a copy of the package whose growth proofs also
+# read a tenth of the entries under their later head, and give the same answers.
+set -e
+
+work=$(mktemp -d)
+trap 'rm -rf "$work"' EXIT
+cp -R ./*.stet bench test "$work"
+cd "$work"
+
+sed -i '/^  GrowthProof { nodes: @tree.link(from, to) }$/i\
+  for entry in @entries[..to / 10] {\
+    if entry.time > @entries[to - 1].time { panic("out of order") }\
+  }' audit_log.stet
+grep -q 'to / 10' audit_log.stet || { echo "found no place to slow prove_growth"; exit 1; }
+
+if test/large_growth.sh > output 2>&1; then
+  cat output
+  echo "the benchmark passed the slowed growth proofs"
+  exit 1
+fi
+grep -q 'too slow' output || { cat output; exit 1; }
