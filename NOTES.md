@@ -20,6 +20,7 @@ None.
 10. A program that's banned as README.md says doesn't build if it uses the marked call.
 11. An honest log's proof against an auditor's held or previous head is either accepted or refused
     as `:out_of_date`.
+12. The time to build or check a growth proof is logarithmic in the log's size.
 
 For an auditor, the head in rule 1 and the log in rule 2 are those that it holds now.
 

@@ -332,6 +332,12 @@ unless someone has found a SHA-256 collision: a case that broke one would contai
   holds. †
 - Once it has called a window `:empty`, no head that it moves to has an entry in that window. †
 
+**The work of following a log**
+
+- `head_at` and `prove_growth` take at most 1,000 steps for each level of the log's tree, and
+  `check_growth` at most 2,000 for each level of the later head's. A tree gains a level each time its
+  entries double. A step is about one pass of a loop, or 16 bytes that are copied or compared.
+
 **Signatures, keys and input**
 
 - `check_signature` accepts a head exactly when its signature is valid by RFC 8017 (PKCS #1 v1.5,
@@ -359,7 +365,8 @@ rsa_model.stet define, and those about following also use history.stet's and gro
   them over.
 - They don't show that a signature is hard to forge, or a collision hard to find. A modulus that's
   prime or easy to factor is still read as a key, and anyone can then sign heads.
-- They take the claims of Stet's SHA-256, big integers and JSON as given.
+- They take the claims of Stet's SHA-256, big integers and JSON as given, and its way of counting
+  steps. How long a step takes is only tested.
 - They assume that memory and time don't run out. The package doesn't limit the size of a server's
   answer, and a longer key takes longer to check.
 
