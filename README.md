@@ -385,7 +385,8 @@ rsa_model.stet define, and those about following also use history.stet's and gro
   auditor at once. Their scripts and the demo's need `openssl`.
 - Speed. A log of a million short entries took 2 s to build and 150 MB, and building and checking a
   proof took 8 µs. Getting two of its heads, and building, sending and checking their growth proof,
-  took 12 µs, and the longest such proof was under 3 KB of JSON.
+  took 12 µs, and the longest such proof was under 3 KB of JSON. A script fails if building a growth
+  proof or a window proof takes over five times as long at a million entries as at a thousand.
 
 No cryptographer has reviewed this package, or the SHA-256 and big integers that it uses.
 
