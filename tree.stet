@@ -87,6 +87,8 @@ pub fn Tree.root_at(self, size: Int) -> Node? {
 
     if last % 2 == 1 { edge = join(level[last - 1], edge) }
     last /= 2
+
+    // One level up, the past tree again differs from this one only in its last node.
     proof tree_lemmas.past_level_rises(past, @levels, height)
     spec past = model.level_above(past)
   }
