@@ -382,7 +382,7 @@ rsa_model.stet define, and those about following also use history.stet's and gro
   and `:out_of_date` above.
 - That a dishonest log which hashes correctly gets the refusal that reading its entries would give.
 - That both examples above build under the ban, and run. The server is called by two writers and an
-  auditor at once. Their scripts and the demo's need `openssl`.
+  auditor at once. Their scripts and the demo's need `openssl`, and the server's also `python3`.
 - Speed. A log of a million short entries took 2 s to build and 150 MB, and building and checking a
   proof took 8 µs. Getting two of its heads, and building, sending and checking their growth proof,
   took 12 µs, and the longest such proof was under 3 KB of JSON. A script fails if building a growth

@@ -1,6 +1,6 @@
 #!/bin/sh
-# Builds README.md's server, under README.md's ban, and has several callers use it at once. An append
-# to a million entries may take at most ten times as long as one to a thousand.
+# Builds README.md's server, under README.md's ban, and has several callers use it at once. An
+# append to a million entries may take at most ten times as long as one to a thousand.
 set -e
 
 . test/readme_parts
@@ -33,9 +33,11 @@ LOG_KEY=$(openssl genpkey -quiet -algorithm rsa)
 TOKEN=$(openssl rand -hex 16)
 export LOG_KEY TOKEN TOKENS="callers:$TOKEN"
 
-# Starts a server of $1 entries on the port $2, and waits until it's listening.
+# Starts a server of $1 entries, waits until it's listening, and sets `port`. A package's scripts
+# aren't given a port, and on port 0 the server would use only one core.
 start_server() {
-  SIZE=$1 PORT=$2 timeout 600 tmp/main > "server_$1" 2>&1 &
+  port=$(python3 -c 'import socket; print(socket.create_server(("127.0.0.1", 0)).getsockname()[1])')
+  SIZE=$1 PORT=$port timeout 600 tmp/main > "server_$1" 2>&1 &
   started="$started $!"
   until grep -qs '^ready' "server_$1"; do
     kill -0 $! || { cat "server_$1"; exit 1; }
@@ -43,14 +45,15 @@ start_server() {
   done
 }
 
-start_server 1000 "$PORT"
-start_server 1000000 $((PORT + 1))
+start_server 1000
+small_port=$port
+start_server 1000000
 
 # The two runs go side by side, so that a slow or busy machine holds both back alike.
-SIZE=1000 URL=http://127.0.0.1:$PORT timeout 300 ./callers > small &
+SIZE=1000 URL=http://127.0.0.1:$small_port timeout 300 ./callers > small &
 small_run=$!
 started="$started $!"
-SIZE=1000000 URL=http://127.0.0.1:$((PORT + 1)) timeout 300 ./callers > large
+SIZE=1000000 URL=http://127.0.0.1:$port timeout 300 ./callers > large
 wait $small_run
 
 echo "an append took $(cat small) µs from a thousand entries, and $(cat large) µs from a million"
