@@ -332,12 +332,6 @@ unless someone has found a SHA-256 collision: a case that broke one would contai
   holds. †
 - Once it has called a window `:empty`, no head that it moves to has an entry in that window. †
 
-**The work of following a log**
-
-- `head_at` and `prove_growth` take at most 1,000 steps for each level of the log's tree, and
-  `check_growth` at most 2,000 for each level of the later head's. A tree gains a level each time its
-  entries double. A step is about one pass of a loop, or 16 bytes that are copied or compared.
-
 **Signatures, keys and input**
 
 - `check_signature` accepts a head exactly when its signature is valid by RFC 8017 (PKCS #1 v1.5,
@@ -365,8 +359,7 @@ rsa_model.stet define, and those about following also use history.stet's and gro
   them over.
 - They don't show that a signature is hard to forge, or a collision hard to find. A modulus that's
   prime or easy to factor is still read as a key, and anyone can then sign heads.
-- They take the claims of Stet's SHA-256, big integers and JSON as given, and its way of counting
-  steps. How long a step takes is only tested.
+- They take the claims of Stet's SHA-256, big integers and JSON as given.
 - They assume that memory and time don't run out. The package doesn't limit the size of a server's
   answer, and a longer key takes longer to check.
 
@@ -385,8 +378,9 @@ rsa_model.stet define, and those about following also use history.stet's and gro
   auditor at once. Their scripts and the demo's need `openssl`, and the server's also `python3`.
 - Speed. A log of a million short entries took 2 s to build and 150 MB, and building and checking a
   proof took 8 µs. Getting two of its heads, and building, sending and checking their growth proof,
-  took 12 µs, and the longest such proof was under 3 KB of JSON. A script fails if building a growth
-  proof or a window proof takes over five times as long at a million entries as at a thousand.
+  took 12 µs, and the longest such proof was under 3 KB of JSON. A script fails if getting a head,
+  building a proof, or a growth proof's whole trip takes over five times as long at a million
+  entries as at a thousand.
 
 No cryptographer has reviewed this package, or the SHA-256 and big integers that it uses.
 

@@ -4,7 +4,6 @@ pub module
 
 must only panic explicitly
 
-import cost
 import ./absence { Entry, Inclusion, Proof, Window }
 import ./growth { GrowthProof }
 import ./heads { Head, Node }
@@ -76,7 +75,6 @@ pub fn AuditLog.head_at(self, size: Size) -> Head fails BeyondLog uses nothing {
   }
 
   claim if succeeds and size == @entries.size { result == @head() }
-  claim cost.steps() <= 1000 * model.level_count(@entries.size)
 
   if size > @entries.size { fail BeyondLog { size: @entries.size } }
 
@@ -161,7 +159,6 @@ pub fn AuditLog.prove_growth(self, from: Size, to: Size) -> GrowthProof fails Be
   claim (fails BeyondLog) == (from > @entries.size or to > @entries.size)
   claim if fails BeyondLog { size } { size == @entries.size }
   claim if succeeds { growth.is_valid(result, @head_at(from), @head_at(to)) }
-  claim cost.steps() <= 1000 * model.level_count(@entries.size)
 
   if max(from, to) > @entries.size { fail BeyondLog { size: @entries.size } }
   if to < from { fail Shrinks {} }

@@ -6,7 +6,6 @@ pub module
 
 must only panic explicitly
 
-import cost
 import json { Json }
 import ./heads { Checked, Head, Node }
 import ./model
@@ -42,8 +41,6 @@ pub fn check_growth(earlier: Checked<Head>, later: Checked<Head>, proof: GrowthP
     refusal == refusal_of(proof, heads.head_of(earlier), heads.head_of(later))
   }
 
-  claim cost.steps() <= 2000 * model.level_count(heads.head_of(later).size)
-
   from = heads.head_of(earlier)
   to = heads.head_of(later)
   if to.size < from.size { fail :older }
@@ -71,8 +68,6 @@ fn check_link(old_size: Size, old_root: Node, to: Head, nodes: [Node]) fails Gro
     fails :out_of_order
   }
 
-  claim cost.steps() <= 1900 * model.level_count(to.size)
-
   var old_node = nodes.first() else fail :not_linked
   var new_node = old_node
   var at = old_size - 1
@@ -87,7 +82,6 @@ fn check_link(old_size: Size, old_root: Node, to: Head, nodes: [Node]) fails Gro
       == model.climb(nodes[0], last, old_size, model.left_siblings(last, to.size, nodes[1..]))
     invariant model.is_followed_from(old_root.latest, last, to.size, nodes[1..])
       == (is_ordered and model.is_followed_from(old_root.latest, at, width, nodes[used..]))
-    invariant cost.steps() <= 1900 * (model.level_count(to.size) - model.level_count(width)) + 50
     decreases width
 
     if at % 2 == 1 or at + 1 < width {

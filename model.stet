@@ -148,14 +148,6 @@ pub spec fn is_tree(levels: [List<Node>]) -> Bool {
     and every height in 1..levels.size { pairs_up(levels[height - 1], levels[height]) }
 }
 
-// How many levels a tree over this many nodes has, which is one more each time they double.
-pub spec fn level_count(width: Int) -> Int {
-  decreases width
-  claim result >= 1
-
-  if width <= 1 { 1 } else { 1 + level_count((width + 1) / 2) }
-}
-
 pub spec fn level_above(level: [Node]) -> [Node] {
   opaque
 

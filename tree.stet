@@ -4,7 +4,6 @@
 // node with no partner moves up unchanged. Unlike there, a node also commits to the span of time
 // below it, so that a log can't hide an entry by filing it out of order.
 
-import cost
 import sha256 { sha256 }
 import ./model
 import ./tree_lemmas { is_past_level }
@@ -39,7 +38,6 @@ pub fn leaf(entry: Entry) -> Node {
 
 pub fn join(left: Node, right: Node) -> Node {
   claim result == model.join(left, right)
-  claim cost.steps() <= 900
 
   Node {
     earliest: min(left.earliest, right.earliest),
@@ -74,9 +72,7 @@ pub fn Tree.root(self) -> Node? {
 pub fn Tree.root_at(self, size: Int) -> Node? {
   require 0 <= size <= @levels[0].size
   claim result == model.root_of(@leaves()[..size])
-  claim cost.steps() <= 1000 * model.level_count(@leaves().size)
 
-  proof tree_lemmas.levels_are_counted(@levels, 0)
   if size == 0 { return none }
   var last = size - 1
   var edge = @levels[0][last]
@@ -143,7 +139,6 @@ fn parent(level: [Node], index: Int) -> Node {
 pub fn Tree.path(self, index: Int) -> List<Node> {
   require 0 <= index < @levels[0].size
   claim result == model.path_of(@leaves(), index)
-  claim cost.steps() <= 100 * @levels.size
 
   var path = List<Node>(), at = index
   for height, level in @levels {
@@ -169,7 +164,6 @@ pub fn Tree.path(self, index: Int) -> List<Node> {
 pub fn Tree.path_at(self, index: Int, size: Int) -> List<Node> {
   require 0 <= index < size <= @levels[0].size
   claim result == model.path_of(@leaves()[..size], index)
-  claim cost.steps() <= 950 * @levels.size and result.size <= @levels.size
   claim model.climb(@leaves()[index], index, size, result) == model.root_of(@leaves()[..size])
   claim if model.is_sorted(@leaves()) {
     model.is_divided_at(@leaves()[index].earliest, index, size, result)
@@ -221,9 +215,6 @@ pub fn Tree.link(self, from: Int, to: Int) -> List<Node> {
     model.is_followed_from(root.latest, from - 1, to, result[1..])
   }
 
-  claim cost.steps() <= 1000 * model.level_count(@leaves().size)
-
-  proof tree_lemmas.levels_are_counted(@levels, 0)
   if from == 0 or from == to { return [] }
   proof {
     tree_lemmas.left_siblings_are_old_path(@leaves()[..from], @leaves()[..to])

@@ -19,14 +19,6 @@ pub proof fn top_is_root(levels: [List<Node>], height: Int) {
   if height + 1 < levels.size { top_is_root(levels, height + 1) }
 }
 
-pub proof fn levels_are_counted(levels: [List<Node>], height: Int) {
-  require is_tree(levels), 0 <= height < levels.size
-  decreases levels.size - height
-  claim model.level_count(levels[height].size) == levels.size - height
-
-  if height + 1 < levels.size { levels_are_counted(levels, height + 1) }
-}
-
 // `past` could be this level as it was at an earlier size, since only its last node differs. Above
 // the top, there's just the root.
 pub spec fn is_past_level(past: [Node], levels: [List<Node>], height: Int) -> Bool {

@@ -38,18 +38,22 @@ fn send_and_check(log: AuditLog, from: Size, to: Size) -> Size {
   sent.size
 }
 
-// Each kind of proof is timed alone, so that other work can't hide a slowdown in it.
+// Each of the log's calls is timed alone, so that other work can't hide a slowdown in it.
 table Job          | label: Str {
   growth_to_newest | "building a growth proof to the newest head"
   growth_to_past   | "building a growth proof to an earlier head"
+  past_head        | "getting an earlier head"
   window           | "building a window proof"
+  exchange         | "building, sending and checking a growth proof"
 }
 
-// Returns how many nodes the proof has, or the path of its earlier neighbor.
+// Returns some number that takes the job's work to find.
 fn Job.run(self, log: AuditLog, from: Size, to: Size) -> Size {
   match self {
     :growth_to_newest => log.prove_growth(from, log.entries.size).nodes.size
     :growth_to_past => log.prove_growth(from, to).nodes.size
+    :past_head => log.head_at(to).root?.hash[0] else 0
+    :exchange => send_and_check(log, from, to)
     :window => {
       gap = Moment.from_seconds(2 * from)
       proof = log.prove_empty_at(Window.new(gap, gap), to)
@@ -61,14 +65,14 @@ fn Job.run(self, log: AuditLog, from: Size, to: Size) -> Size {
 // A batch repeats a few pairs of sizes, so that the cache serves a large log as well as a small
 // one.
 fn time_batch(job: Job, log: AuditLog) -> Duration {
-  var rng = random.new(1), nodes = 0
+  var rng = random.new(1), total = 0
   drawn = List.filled_by(20, _ => draw_sizes(edit rng, log))
   started = Clock.monotonic()
   for _ in 0..10 {
-    for (from, to) in drawn { nodes += job.run(log, from, to) }
+    for (from, to) in drawn { total += job.run(log, from, to) }
   }
 
-  if nodes == 0 { panic("the proofs are empty") }  // This also keeps them from being optimized out.
+  if total == 0 { panic("the job did nothing") }  // This also keeps it from being optimized out.
   Clock.monotonic() - started
 }
 
