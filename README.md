@@ -218,8 +218,8 @@ fn serve(take log: AuditLog) {
   and LOG_KEY the private key in PEM. Anyone with a token may append, and can read entries by asking
   for proofs, so give it your own rules on who may call.
 - Nothing here saves the log, so it's lost when the server stops.
-- Nothing is rolled back under the lock, and a panic in `record` would end the server. `append` never
-  panics, and changes nothing if it fails, so do any other work outside that method.
+- Nothing is rolled back under the lock, and a panic in `record` would end the server. `append`
+  never panics, and changes nothing if it fails, so do any other work outside that method.
 
 ## What's left to you
 
@@ -272,8 +272,8 @@ each command, server, web page and library that you ship counts as a program.
 The ban can't reach these by itself:
 
 - **A program that you add later.** Nothing warns you that it isn't banned, so repeat the steps.
-- **The package's files, if you copy them** among your own or into a `trusted` folder. Use `stet add`
-  instead, or also name that copy's call in every block, as in
+- **The package's files, if you copy them** among your own or into a `trusted` folder. Use
+  `stet add` instead, or also name that copy's call in every block, as in
   `nobody may use src/vendor/heads.skip_signature_check`.
 
 `stet needs FILE` lists the opt-outs that a program uses, whether or not it's banned. Before you

@@ -1,6 +1,6 @@
 #!/bin/sh
-# Tests the growth benchmark itself. It has to fail on a copy of the package whose growth proofs also
-# read a tenth of the entries under their later head, and give the same answers.
+# Tests the growth benchmark itself. It has to fail on a copy of the package whose growth proofs
+# also read a tenth of the entries under their later head, and give the same answers.
 set -e
 
 work=$(mktemp -d)
