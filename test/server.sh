@@ -27,7 +27,7 @@ fn main() {
 }
 END
 stet build
-(cd "$package" && stet build test/server/callers.stet -o "$work/callers")
+(cd "$package" && stet build bench/server_callers.stet -o "$work/callers")
 
 LOG_KEY=$(openssl genpkey -quiet -algorithm rsa)
 TOKEN=$(openssl rand -hex 16)
