@@ -1,4 +1,6 @@
-import ./samples { at, entry_at, first_moment, last_moment, window }
+import ./samples {
+  at, between, day, entry_at, failure_text, first_moment, last_moment, log_with, window,
+}
 
 // A server that signs whatever tree it likes, sorted or not, and offers any entries as neighbors.
 type Server { entries: List<Entry>, tree: tree.Tree }
@@ -30,6 +32,7 @@ fn Server.answer(self, asked: Window, earlier: Int, later: Int) -> Verdict {
 }
 
 expect Window.new(at(2), at(1)) fails Reversed {}
+expect failure_text(() => { _ = between("12:00", "11:00") }) == "the window closes before it opens"
 
 test "adjacent neighbors prove a window empty, and so do a neighbor and a marker" {
   server = Server.new([10, 20, 30])
@@ -83,6 +86,26 @@ test "nor by lying about the span of the subtree that holds it" {
   later.path[1].earliest = at(40)
   proof = Proof { earlier: :neighbor(earlier), later: :neighbor(later) }
   expect check_proof(server.head(), window(11, 29), proof) fails :not_included
+}
+
+test "a proof with two things wrong gets the first reason" {
+  log = log_with(day())
+  (c, d) = (log.inclusion(2, 7), log.inclusion(3, 7))
+  step = each(0..3)
+  var damaged_c = c, damaged_d = d
+  damaged_c.path[step].hash[0] ^= 1
+  damaged_d.path[step].hash[0] ^= 1
+
+  (opens, earlier, later, reason) = each(
+    ("10:30", c, d, "the earlier neighbor isn't stamped before the window opens"),
+    ("10:30", damaged_c, d, "the earlier neighbor isn't stamped before the window opens"),
+    ("11:30", damaged_c, d, "a neighbor's path doesn't lead to the head"),
+    ("11:30", c, damaged_d, "the later neighbor isn't stamped after the window closes"),
+  )
+
+  head = heads.skip_signature_check(log.head())
+  proof = Proof { earlier: :neighbor(earlier), later: :neighbor(later) }
+  expect failure_text(() => { _ = check_proof(head, between(opens, "13:30"), proof) }) == reason
 }
 
 test "the largest index and size are refused without overflow" {

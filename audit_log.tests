@@ -1,5 +1,8 @@
 import ./absence { Verdict }
-import ./samples { at, between, day, entry_at, first_moment, last_moment, log_of, log_with, window }
+import ./samples {
+  at, between, day, entry_at, event, failure_text, first_moment, last_moment, log_of, log_with,
+  window,
+}
 
 expect AuditLog.new().head() == Head { size: 0, root: none }
 
@@ -146,3 +149,23 @@ test "growth beyond the log's size fails with that size, even if it's also to a 
 }
 
 expect log_with(day()).prove_growth(5, 3) fails Shrinks {}
+
+test "the log's failures are shown in plain words" {
+  var log = log_with(day())
+  expect failure_text(() => log.append(event("x", "17:00")))
+    == "the entry is stamped before the log's last one, at 2027-01-07T18:00:00.000Z"
+  expect failure_text(() => { _ = log.head_at(8) }) == "the log's size is only 7"
+  expect failure_text(() => { _ = log.prove_growth(5, 3) }) == "a log can't grow to a smaller size"
+}
+
+test "four window proofs show every payload in a log of seven entries" {
+  log = log_with(day())
+  shown = ["10:30", "12:00", "15:30", "17:00"].map(moment => {
+    proof = log.prove_empty(between(moment, moment))
+    :neighbor(earlier) = proof.earlier else panic("no earlier neighbor")
+    :neighbor(later) = proof.later else panic("no later neighbor")
+    (earlier.entry.payload + later.entry.payload).utf8_lossy()
+  })
+
+  expect shown == ["ab", "cd", "ef", "fg"]
+}

@@ -3,7 +3,7 @@ import codec
 import json
 import sha256 { sha256 }
 import ./absence { Entry }
-import ./samples { AnyLog, between, clock, day, event, log_with }
+import ./samples { AnyLog, between, clock, day, event, failure_text, log_with }
 import ./vectors { decoded, key_of, signing_exponent, signing_key }
 
 // Signs as RFC 8017 does. The modulus of a 2,048-bit key is always at this place in its DER.
@@ -80,6 +80,31 @@ test "an older head and a fork are refused, and the same head is accepted" {
 
   auditor.follow(signed_at(4), log.prove_growth(4, 4))
   expect auditor.signed == signed_at(4)
+}
+
+test "a refused move is shown in plain words" {
+  var auditor = auditor_at(4)
+  expect failure_text(() => auditor.offer(day()[..3]))
+    == "the later head has fewer entries than the earlier one"
+  expect failure_text(() => auditor.offer(day()[..3] + [event("z", "13:00")]))
+    == "the two heads have the same size, but differ"
+  expect failure_text(() => auditor.offer(day()[..4] + [event("x", "12:00")]))
+    == "an added entry is stamped before an entry of the earlier head"
+}
+
+test "an unsorted first head is followed, and refused only by a proof that shows the disorder" {
+  entries = [event("a", "10:00"), event("e", "15:00"), event("d", "13:00")]
+  var auditor = auditor_at(0)
+  auditor.offer(entries)
+
+  log = AnyLog.new(entries)
+  (a, e) = (log.inclusion(0), log.inclusion(1))
+  around_d = Proof { earlier: :neighbor(a), later: :neighbor(e) }
+  expect failure_text(() => { _ = auditor.check_proof(between("11:00", "14:00"), around_d) })
+    == "the head covers entries that aren't in timestamp order"
+
+  before_a = Proof { earlier: :log_start, later: :neighbor(a) }
+  expect auditor.check_proof(between("08:00", "09:00"), before_a) == :empty
 }
 
 test "another key's head is refused for its signature, whether or not it has grown" {

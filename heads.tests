@@ -1,3 +1,4 @@
+import ./samples { day, log_with }
 import ./tree { Entry, Tree }
 import ./vectors { decoded, key_of, log_key, other_key, signature_of_empty, signature_of_three }
 
@@ -56,6 +57,18 @@ test "the marked call takes a head with no signature" {
 test "a signed head reads back from JSON" {
   signed = signed_head_of_three()
   expect json.decode<SignedHead>(json.encode(signed)) == signed
+}
+
+test "a signed head's JSON keeps its layout" {
+  expect json.encode(SignedHead { head: log_with(day()).head(), signature: [] })
+    == `{"head":{"size":7,"root":{"earliest":"2027-01-07T10:00:00.000Z",`
+      + `"latest":"2027-01-07T18:00:00.000Z",`
+      + `"hash":"eAe+PCWaDAJdpDoUY7pL/GydSbrpwgIES1dB/DO7SN0="}},"signature":""}`
+}
+
+test "a head has 77 bytes to sign, or 29 if it's empty" {
+  expect log_with(day()).head().bytes_to_sign().size == 77
+  expect Head { size: 0, root: none }.bytes_to_sign().size == 29
 }
 
 test "a head whose size contradicts its root isn't read" {

@@ -1,6 +1,6 @@
 // Sample logs, for the other tests to share.
 import time
-import ./absence { Entry, Window }
+import ./absence { Entry, Inclusion, Window }
 import ./audit_log { AuditLog }
 import ./growth { GrowthProof }
 import ./heads { Head }
@@ -51,20 +51,30 @@ pub fn log_with(entries: [Entry]) -> AuditLog {
   log
 }
 
+// The words that a call's failure is shown in, or none if it succeeds.
+pub fn failure_text<E: Shown>(call: fn() fails E) -> Text? {
+  call() catch e { return "{e}" }
+  none
+}
+
 pub fn between(opens: Str, closes: Str) -> Window { Window.new(clock(opens), clock(closes)) }
 
 // A dishonest log. It makes its hashes and proofs correctly, over any entries in any order.
-pub type AnyLog { size: Size, tree: Tree }
+pub type AnyLog { entries: List<Entry>, tree: Tree }
 
 pub fn AnyLog.new(entries: [Entry]) -> AnyLog {
-  var log = AnyLog { size: entries.size, tree: Tree.new() }
+  var log = AnyLog { entries, tree: Tree.new() }
   for entry in entries { log.tree.push(tree.leaf(entry)) }
   log
 }
 
-pub fn AnyLog.head(self) -> Head { Head { size: @size, root: @tree.root() } }
+pub fn AnyLog.head(self) -> Head { Head { size: @entries.size, root: @tree.root() } }
+
+pub fn AnyLog.inclusion(self, index: Size) -> Inclusion {
+  Inclusion { index, entry: @entries[index], path: @tree.path(index) }
+}
 
 // It has no nodes to offer if it has shrunk.
 pub fn AnyLog.growth_from(self, size: Size) -> GrowthProof {
-  GrowthProof { nodes: if size > @size { [] } else { @tree.link(size, @size) } }
+  GrowthProof { nodes: if size > @entries.size { [] } else { @tree.link(size, @entries.size) } }
 }
