@@ -1,91 +1,72 @@
 import ./samples {
-  at, between, day, entry_at, failure_text, first_moment, last_moment, log_with, window,
+  AnyLog, FewStamps, at, between, day, entry_at, failure_text, first_moment, last_moment, log_with,
+  window,
 }
 
-// A server that signs whatever tree it likes, sorted or not, and offers any entries as neighbors.
-type Server { entries: List<Entry>, tree: tree.Tree }
-
-fn Server.new(stamps: [Int]) -> Server {
-  var server = Server { entries: stamps.map(entry_at), tree: tree.Tree.new() }
-  for entry in server.entries { server.tree.push(tree.leaf(entry)) }
-  server
+fn check(head: Head, asked: Window, proof: Proof) -> Verdict {
+  check_proof(heads.skip_signature_check(head), asked, proof)
 }
 
-fn Server.head(self) -> Checked<Head> {
-  heads.skip_signature_check(Head { size: @entries.size, root: @tree.root() })
-}
-
-fn Server.inclusion(self, index: Size) -> Inclusion {
-  Inclusion { index, entry: @entries[index], path: @tree.path(index) }
-}
-
-// An index just outside the log stands for the marker at that end.
-fn Server.offer(self, earlier: Int, later: Int) -> Proof {
-  Proof {
-    earlier: if earlier < 0 { :log_start } else { :neighbor(@inclusion(earlier)) },
-    later: if later == @entries.size { :log_end } else { :neighbor(@inclusion(later)) },
-  }
-}
-
-fn Server.answer(self, asked: Window, earlier: Int, later: Int) -> Verdict {
-  check_proof(@head(), asked, @offer(earlier, later))
+// The log offers the entries at these two indexes as the window's neighbors.
+fn answer(log: AnyLog, asked: Window, earlier: Int, later: Int) -> Verdict {
+  check(log.head(), asked, log.proof(earlier, later))
 }
 
 expect Window.new(at(2), at(1)) fails Reversed {}
 expect failure_text(() => { _ = between("12:00", "11:00") }) == "the window closes before it opens"
 
 test "adjacent neighbors prove a window empty, and so do a neighbor and a marker" {
-  server = Server.new([10, 20, 30])
-  expect server.answer(window(11, 19), 0, 1) == :empty
-  expect server.answer(window(0, 9), -1, 0) == :empty
-  expect server.answer(window(31, 99), 2, 3) == :empty_so_far
-  expect Server.new([]).answer(window(0, 99), -1, 0) == :empty_so_far
+  log = AnyLog.of([10, 20, 30])
+  expect answer(log, window(11, 19), 0, 1) == :empty
+  expect answer(log, window(0, 9), -1, 0) == :empty
+  expect answer(log, window(31, 99), 2, 3) == :empty_so_far
+  expect answer(AnyLog.of([]), window(0, 99), -1, 0) == :empty_so_far
 }
 
 test "neither a neighbor nor a marker can skip an entry" {
-  server = Server.new([10, 20, 30])
-  expect server.answer(window(11, 29), 0, 2) fails :not_adjacent
-  expect server.answer(window(0, 19), -1, 1) fails :not_adjacent
-  expect server.answer(window(21, 99), 1, 3) fails :not_adjacent
-  expect server.answer(window(0, 99), -1, 3) fails :not_adjacent
+  log = AnyLog.of([10, 20, 30])
+  expect answer(log, window(11, 29), 0, 2) fails :not_adjacent
+  expect answer(log, window(0, 19), -1, 1) fails :not_adjacent
+  expect answer(log, window(21, 99), 1, 3) fails :not_adjacent
+  expect answer(log, window(0, 99), -1, 3) fails :not_adjacent
 }
 
 test "an entry on the window's edge is inside it" {
-  server = Server.new([10, 20])
-  expect server.answer(window(10, 19), 0, 1) fails :not_before
-  expect server.answer(window(11, 20), 0, 1) fails :not_after
-  expect server.answer(Window.new(at(10) + 1us, at(20) - 1us), 0, 1) == :empty
+  log = AnyLog.of([10, 20])
+  expect answer(log, window(10, 19), 0, 1) fails :not_before
+  expect answer(log, window(11, 20), 0, 1) fails :not_after
+  expect answer(log, Window.new(at(10) + 1us, at(20) - 1us), 0, 1) == :empty
 }
 
 test "a neighbor can't be renumbered to look adjacent" {
-  server = Server.new([10, 20, 30, 40])
-  moved = Inclusion { ..server.inclusion(2), index: 1 }
-  proof = Proof { ..server.offer(0, 1), later: :neighbor(moved) }
-  expect check_proof(server.head(), window(11, 29), proof) fails :not_included
+  log = AnyLog.of([10, 20, 30, 40])
+  moved = Inclusion { ..log.inclusion(2), index: 1 }
+  proof = Proof { ..log.proof(0, 1), later: :neighbor(moved) }
+  expect check(log.head(), window(11, 29), proof) fails :not_included
 }
 
 test "a proof from before an entry was appended is refused by the new head" {
-  stale = Server.new([10, 20]).offer(1, 2)
-  expect check_proof(Server.new([10, 20, 30]).head(), window(21, 99), stale) fails :not_adjacent
+  stale = AnyLog.of([10, 20]).proof(1, 2)
+  expect check(AnyLog.of([10, 20, 30]).head(), window(21, 99), stale) fails :not_adjacent
 }
 
 test "a proof from another log is refused" {
-  foreign = Server.new([10, 40, 50]).offer(0, 1)
-  expect check_proof(Server.new([10, 20, 50]).head(), window(11, 39), foreign) fails :not_included
+  foreign = AnyLog.of([10, 40, 50]).proof(0, 1)
+  expect check(AnyLog.of([10, 20, 50]).head(), window(11, 39), foreign) fails :not_included
 }
 
 test "an entry can't be hidden by filing it out of order" {
-  expect Server.new([10, 30, 40, 20]).answer(window(11, 29), 0, 1) fails :log_unordered
-  expect Server.new([20, 5, 10, 30]).answer(window(11, 29), 2, 3) fails :log_unordered
+  expect answer(AnyLog.of([10, 30, 40, 20]), window(11, 29), 0, 1) fails :log_unordered
+  expect answer(AnyLog.of([20, 5, 10, 30]), window(11, 29), 2, 3) fails :log_unordered
 }
 
 test "nor by lying about the span of the subtree that holds it" {
-  server = Server.new([10, 30, 40, 20])
-  var earlier = server.inclusion(0), later = server.inclusion(1)
+  log = AnyLog.of([10, 30, 40, 20])
+  var earlier = log.inclusion(0), later = log.inclusion(1)
   earlier.path[1].earliest = at(40)
   later.path[1].earliest = at(40)
   proof = Proof { earlier: :neighbor(earlier), later: :neighbor(later) }
-  expect check_proof(server.head(), window(11, 29), proof) fails :not_included
+  expect check(log.head(), window(11, 29), proof) fails :not_included
 }
 
 test "a proof with two things wrong gets the first reason" {
@@ -103,38 +84,39 @@ test "a proof with two things wrong gets the first reason" {
     ("11:30", c, damaged_d, "the later neighbor isn't stamped after the window closes"),
   )
 
-  head = heads.skip_signature_check(log.head())
   proof = Proof { earlier: :neighbor(earlier), later: :neighbor(later) }
-  expect failure_text(() => { _ = check_proof(head, between(opens, "13:30"), proof) }) == reason
+  expect failure_text(() => { _ = check(log.head(), between(opens, "13:30"), proof) }) == reason
 }
 
 test "the largest index and size are refused without overflow" {
   largest = 1 << 56
-  head = heads.skip_signature_check(Head { size: largest, root: tree.leaf(entry_at(10)) })
+  head = Head { size: largest, root: tree.leaf(entry_at(10)) }
   neighbor = Inclusion { index: largest, entry: entry_at(10), path: [] }
   last = Inclusion { ..neighbor, index: largest - 1 }
-  expect check_proof(head, window(11, 19), Proof {
+  expect check(head, window(11, 19), Proof {
     earlier: :neighbor(neighbor),
     later: :log_end,
   }) fails :not_adjacent
 
-  expect check_proof(head, window(11, 19), Proof {
+  expect check(head, window(11, 19), Proof {
     earlier: :neighbor(last),
     later: :log_end,
   }) fails :not_included
 }
 
-type FewStamps = List<u8> where it.size <= 9
-
-test "no two entries of any tree prove an occupied window empty" (drawn: FewStamps, a: u8, b: u8) {
+test "no two entries of any tree prove an occupied window empty" (
+  drawn: FewStamps<9>,
+  a: u8,
+  b: u8,
+) {
   stamps = drawn.map(stamp => Int(stamp % 16))
   (opens, closes) = (Int(min(a % 16, b % 16)), Int(max(a % 16, b % 16)))
   if not stamps.any(stamp => opens <= stamp <= closes) { return }
 
-  server = Server.new(if each(true, false) { stamps.sorted() } else { stamps })
+  log = AnyLog.of(if each(true, false) { stamps.sorted() } else { stamps })
   for earlier in -1..stamps.size {
     for later in 0..=stamps.size {
-      expect server.answer(window(opens, closes), earlier, later) fails _
+      expect answer(log, window(opens, closes), earlier, later) fails _
     }
   }
 }
@@ -150,7 +132,7 @@ test "so does one with the most distant stamps" {
 }
 
 test "a proof's JSON keeps its layout" {
-  expect json.encode(Server.new([10, 20]).offer(1, 2))
+  expect json.encode(AnyLog.of([10, 20]).proof(1, 2))
     == `{"earlier":{"neighbor":{"index":1,`
       + `"entry":{"time":"1970-01-01T00:00:20.000Z","payload":"YXQgMjA="},`
       + `"path":[{"earliest":"1970-01-01T00:00:10.000Z","latest":"1970-01-01T00:00:10.000Z",`

@@ -1,7 +1,18 @@
 import ./absence { Verdict }
 import ./samples {
-  at, between, day, entry_at, event, failure_text, first_moment, last_moment, log_of, log_with,
-  window,
+  FewStamps, at, between, day, entry_at, event, failure_text, first_moment, last_moment, log_of,
+  log_with, window,
+}
+
+// Checks the log's own proof against its newest head, or against the one of an earlier size.
+fn audit(log: AuditLog, asked: Window, earlier_size: Size? = none) -> Verdict {
+  (head, proof) = if earlier_size is some(size) {
+    (log.head_at(size), log.prove_empty_at(asked, size))
+  } else {
+    (log.head(), log.prove_empty(asked))
+  }
+
+  absence.check_proof(heads.skip_signature_check(head), asked, proof)
 }
 
 expect AuditLog.new().head() == Head { size: 0, root: none }
@@ -23,10 +34,6 @@ test "entries that share a stamp keep their order" {
   second = Entry { time: at(10), payload: [] }
   log.append(second)
   expect log.entries == [entry_at(10), second]
-}
-
-fn audit(log: AuditLog, asked: Window) -> Verdict {
-  absence.check_proof(heads.skip_signature_check(log.head()), asked, log.prove_empty(asked))
 }
 
 test "the neighbors are the nearest entries, even among ties" {
@@ -83,9 +90,7 @@ test "the first and last moments work like any others" {
   expect log.prove_empty(Window.new(last, last)) fails NotEmpty { index: 1 }
 }
 
-type FewStamps = List<u8> where it.size <= 40
-
-test "an audit agrees with reading the whole log" (drawn: FewStamps, start: u8, length: u8) {
+test "an audit agrees with reading the whole log" (drawn: FewStamps<40>, start: u8, length: u8) {
   stamps = drawn.map(stamp => Int(stamp % 64)).sorted()
   opens = Int(start % 64)
   closes = opens + length % 8
@@ -106,16 +111,11 @@ test "the head at an earlier size is the one that the log gave then" {
 expect log_with(day()).head_at(8) fails BeyondLog { size: 7 }
 expect AuditLog.new().head_at(1 << 56) fails BeyondLog { size: 0 }
 
-fn audit_at(log: AuditLog, asked: Window, size: Size) -> Verdict {
-  proof = log.prove_empty_at(asked, size)
-  absence.check_proof(heads.skip_signature_check(log.head_at(size)), asked, proof)
-}
-
 test "entries that were appended since an earlier size don't count" {
   log = log_with(day())
-  expect audit_at(log, between("14:00", "14:30"), each(0, 4)) == :empty_so_far
-  expect audit_at(log, between("14:00", "14:30"), 5) == :empty
-  expect audit_at(log, between("14:30", "15:30"), 4) == :empty_so_far
+  expect audit(log, between("14:00", "14:30"), each(0, 4)) == :empty_so_far
+  expect audit(log, between("14:00", "14:30"), 5) == :empty
+  expect audit(log, between("14:30", "15:30"), 4) == :empty_so_far
   expect log.prove_empty_at(between("14:30", "15:30"), 5) fails NotEmpty { index: 4 }
 }
 
@@ -125,7 +125,7 @@ test "there's no proof beyond the log's size, whether or not the window is empty
 }
 
 test "the answer at an earlier size is the one that the log gave then" (
-  drawn: FewStamps,
+  drawn: FewStamps<40>,
   start: u8,
   length: u8,
 ) {

@@ -98,12 +98,9 @@ test "an unsorted first head is followed, and refused only by a proof that shows
   auditor.offer(entries)
 
   log = AnyLog.new(entries)
-  (a, e) = (log.inclusion(0), log.inclusion(1))
-  around_d = Proof { earlier: :neighbor(a), later: :neighbor(e) }
+  (before_a, around_d) = (log.proof(-1, 0), log.proof(0, 1))
   expect failure_text(() => { _ = auditor.check_proof(between("11:00", "14:00"), around_d) })
     == "the head covers entries that aren't in timestamp order"
-
-  before_a = Proof { earlier: :log_start, later: :neighbor(a) }
   expect auditor.check_proof(between("08:00", "09:00"), before_a) == :empty
 }
 

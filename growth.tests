@@ -1,6 +1,6 @@
 import ./absence { Entry }
 import ./samples {
-  AnyLog, clock, day, entry_at, event, first_moment, last_moment, log_of, log_with,
+  AnyLog, FewStamps, clock, day, entry_at, event, first_moment, last_moment, log_of, log_with,
 }
 
 fn check(earlier: Head, later: Head, proof: GrowthProof) fails GrowthRefusal {
@@ -123,9 +123,7 @@ fn plain_refusal(before: [Entry], after: [Entry]) -> GrowthRefusal? {
   none
 }
 
-type FewStamps = List<u8> where it.size <= 12
-
-test "the check agrees with reading both logs" (ours: FewStamps, theirs: FewStamps) {
+test "the check agrees with reading both logs" (ours: FewStamps<12>, theirs: FewStamps<12>) {
   var stamps = ours.map(stamp => Int(stamp % 8))
   if each(true, false) { stamps.sort() }
   entries = stamps.map(entry_at)

@@ -1,15 +1,8 @@
-import ./samples { day, log_with }
-import ./tree { Entry, Tree }
+import ./samples { day, log_of, log_with }
 import ./vectors { decoded, key_of, log_key, other_key, signature_of_empty, signature_of_three }
 
 fn signed_head_of_three() -> SignedHead {
-  var three = Tree.new()
-  for seconds in [10, 20, 30] {
-    payload = "at {seconds}".into_bytes()
-    three.push(tree.leaf(Entry { time: Moment.from_seconds(seconds), payload }))
-  }
-
-  SignedHead { head: Head { size: 3, root: three.root() }, signature: decoded(signature_of_three) }
+  SignedHead { head: log_of([10, 20, 30]).head(), signature: decoded(signature_of_three) }
 }
 
 test "a head that the log signed is accepted" {

@@ -1,6 +1,6 @@
 // Sample logs, for the other tests to share.
 import time
-import ./absence { Entry, Inclusion, Window }
+import ./absence { Entry, Inclusion, Proof, Window }
 import ./audit_log { AuditLog }
 import ./growth { GrowthProof }
 import ./heads { Head }
@@ -16,12 +16,6 @@ pub fn last_moment() -> Moment { Moment.checked_from_micros(1 << 59) else panic(
 
 pub fn entry_at(seconds: Int) -> Entry {
   Entry { time: at(seconds), payload: "at {seconds}".into_bytes() }
-}
-
-pub fn log_of(stamps: [Int]) -> AuditLog {
-  var log = AuditLog.new()
-  for stamp in stamps { log.append(entry_at(stamp)) }
-  log
 }
 
 pub fn window(opens: Int, closes: Int) -> Window { Window.new(at(opens), at(closes)) }
@@ -51,6 +45,8 @@ pub fn log_with(entries: [Entry]) -> AuditLog {
   log
 }
 
+pub fn log_of(stamps: [Int]) -> AuditLog { log_with(stamps.map(entry_at)) }
+
 // The words that a call's failure is shown in, or none if it succeeds.
 pub fn failure_text<E: Shown>(call: fn() fails E) -> Text? {
   call() catch e { return "{e}" }
@@ -59,8 +55,9 @@ pub fn failure_text<E: Shown>(call: fn() fails E) -> Text? {
 
 pub fn between(opens: Str, closes: Str) -> Window { Window.new(clock(opens), clock(closes)) }
 
-// A dishonest log. It makes its hashes and proofs correctly, over any entries in any order.
-pub type AnyLog { entries: List<Entry>, tree: Tree }
+// A log that may be dishonest. It makes its hashes and paths correctly, but takes any entries in
+// any order, and offers any two of them as neighbors.
+pub type AnyLog { entries: List<Entry>, pub readonly tree: Tree }
 
 pub fn AnyLog.new(entries: [Entry]) -> AnyLog {
   var log = AnyLog { entries, tree: Tree.new() }
@@ -68,13 +65,26 @@ pub fn AnyLog.new(entries: [Entry]) -> AnyLog {
   log
 }
 
+pub fn AnyLog.of(stamps: [Int]) -> AnyLog { AnyLog.new(stamps.map(entry_at)) }
+
 pub fn AnyLog.head(self) -> Head { Head { size: @entries.size, root: @tree.root() } }
 
 pub fn AnyLog.inclusion(self, index: Size) -> Inclusion {
   Inclusion { index, entry: @entries[index], path: @tree.path(index) }
 }
 
+// An index just outside the log stands for the marker at that end.
+pub fn AnyLog.proof(self, earlier: Int, later: Int) -> Proof {
+  Proof {
+    earlier: if earlier < 0 { :log_start } else { :neighbor(@inclusion(earlier)) },
+    later: if later == @entries.size { :log_end } else { :neighbor(@inclusion(later)) },
+  }
+}
+
 // It has no nodes to offer if it has shrunk.
 pub fn AnyLog.growth_from(self, size: Size) -> GrowthProof {
   GrowthProof { nodes: if size > @entries.size { [] } else { @tree.link(size, @entries.size) } }
 }
+
+// Stamps for a test to draw. Each test gives the most that it can afford.
+pub type FewStamps<most> = List<u8> where it.size <= most

@@ -1,14 +1,5 @@
 import codec
-
-fn entry_at(seconds: Int, payload: Str = "") -> Entry {
-  Entry { time: Moment.from_seconds(seconds), payload: copy payload.bytes }
-}
-
-fn tree_of(entries: [Entry]) -> Tree {
-  var tree = Tree.new()
-  for entry in entries { tree.push(leaf(entry)) }
-  tree
-}
+import ./samples { AnyLog, FewStamps, at, entry_at }
 
 // RFC 9162's definition, which splits at the largest power of two that's less than the size.
 fn plain_root(entries: [Entry]) -> Node {
@@ -22,41 +13,42 @@ expect Tree.new().root() is none
 
 // These were worked out separately, with Python's hashlib.
 test "the hashes are the known ones" {
-  entries = [entry_at(-1, "a"), entry_at(0), entry_at(5, "c")]
+  entries = [
+    Entry { time: at(-1), payload: ['a'] },
+    Entry { time: at(0), payload: [] },
+    Entry { time: at(5), payload: ['c'] },
+  ]
+
   expect codec.hex(leaf(entries[0]).hash)
     == "992bd168e91daabab977ae0ad39ad95925f966906893f2661846768a11297757"
-  expect tree_of(entries).root() is some(root)
+  expect AnyLog.new(entries).tree.root() is some(root)
     and codec.hex(root.hash) == "f305f1f936bd9b06f90f468593855f0f9db3b028951d22d61a7b4f15071c713c"
 }
 
 test "the tree has RFC 9162's shape at every size" {
   entries = List.filled_by(each(1..70), i => entry_at(i))
-  expect tree_of(entries).root() == plain_root(entries)
+  expect AnyLog.new(entries).tree.root() == plain_root(entries)
 }
 
 test "the root at an earlier size is that of the entries so far" {
   entries = List.filled_by(each(0..35), i => entry_at(i))
-  grown = tree_of(entries)
+  grown = AnyLog.new(entries).tree
   expect grown.root_at(0) is none
   for size in 1..=entries.size { expect grown.root_at(size) == plain_root(entries[..size]) }
 }
 
 test "the root spans all the entries, in whatever order they come" (entries: List<Entry>) {
-  root = tree_of(entries).root()
+  root = AnyLog.new(entries).tree.root()
   expect root?.earliest == entries.map(entry => entry.time).min()
   expect root?.latest == entries.map(entry => entry.time).max()
 }
 
-fn inclusion_of(entries: [Entry], index: Size) -> Inclusion {
-  Inclusion { index, entry: entries[index], path: tree_of(entries).path(index) }
-}
-
 test "each entry's path places it at its own index and at no other" {
   size = each(1..20)
-  entries = List.filled_by(size, i => entry_at(i))
-  root = tree_of(entries).root()
+  log = AnyLog.new(List.filled_by(size, i => entry_at(i)))
+  root = log.tree.root()
   for index in 0..size {
-    honest = inclusion_of(entries, index)
+    honest = log.inclusion(index)
     for claimed in 0..size + 2 {
       expect placement(Inclusion { ..honest, index: claimed }, size, root)
         == if claimed == index { Placement.in_order } else { Placement.not_included }
@@ -66,9 +58,9 @@ test "each entry's path places it at its own index and at no other" {
 
 test "a path at an earlier size is the one that the tree gave then" {
   entries = List.filled_by(each(0..35), i => entry_at(i))
-  grown = tree_of(entries)
+  grown = AnyLog.new(entries).tree
   for size in 0..=entries.size {
-    then = tree_of(entries[..size])
+    then = AnyLog.new(entries[..size]).tree
     for index in 0..size { expect grown.path_at(index, size) == then.path(index) }
   }
 }
@@ -76,8 +68,8 @@ test "a path at an earlier size is the one that the tree gave then" {
 type Damage = time | payload | hash | earliest | latest | too_short | too_long
 
 test "a changed entry or path isn't included" {
-  entries = List.filled_by(7, i => entry_at(i))
-  var inclusion = inclusion_of(entries, each(0..7))
+  log = AnyLog.new(List.filled_by(7, i => entry_at(i)))
+  var inclusion = log.inclusion(each(0..7))
   step = each(0..inclusion.path.size)
   match each(Damage.all) {
     :time => inclusion.entry.time += 1us
@@ -89,18 +81,17 @@ test "a changed entry or path isn't included" {
     :too_long => inclusion.path.push(inclusion.path[step])
   }
 
-  expect placement(inclusion, 7, tree_of(entries).root()) == :not_included
+  expect placement(inclusion, 7, log.tree.root()) == :not_included
 }
 
-type FewStamps = List<u8> where it.size <= 20
-
-test "an entry is out of order if any other is on the wrong side of it" (stamps: FewStamps) {
+test "an entry is out of order if any other is on the wrong side of it" (stamps: FewStamps<20>) {
   entries = stamps.map(stamp => entry_at(stamp % 8))
-  root = tree_of(entries).root()
+  log = AnyLog.new(entries)
+  root = log.tree.root()
   for index, entry in entries {
     is_in_order = entries[..index].all(other => other.time <= entry.time)
       and entries[index..].all(other => other.time >= entry.time)
-    expect placement(inclusion_of(entries, index), entries.size, root)
+    expect placement(log.inclusion(index), entries.size, root)
       == if is_in_order { Placement.in_order } else { Placement.out_of_order }
   }
 }
