@@ -1,20 +1,8 @@
-import big { Nat }
-import codec
 import json
-import sha256 { sha256 }
 import ./absence { Entry }
 import ./samples { AnyLog, between, clock, day, event, failure_text, log_with }
-import ./vectors { decoded, key_of, signing_exponent, signing_key }
-
-// Signs as RFC 8017 does. The modulus of a 2,048-bit key is always at this place in its DER.
-fn sign(head: Head, key: Str = signing_key, exponent: Str = signing_exponent) -> SignedHead {
-  header = "3031300d060960864801650304020105000420"
-  hex = "0001{"ff".repeat(202)}00{header}{codec.hex(sha256(head.bytes_to_sign()))}"
-  block = Nat.from_bytes(codec.from_hex(hex) else panic("not hex"))
-  modulus = Nat.from_bytes(decoded(key)[33..289])
-  number = big.pow_mod(block, Nat.from_bytes(decoded(exponent)), modulus) else panic("no modulus")
-  SignedHead { head, signature: number.padded_bytes(256) else panic("too large") }
-}
+import ./signer { sign }
+import ./vectors { key_of, signing_key }
 
 fn signed_at(size: Size) -> SignedHead { sign(log_with(day()).head_at(size)) }
 

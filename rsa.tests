@@ -1,4 +1,4 @@
-import codec
+import ./signer { block_for, padded }
 import ./vectors { decoded, key_of }
 
 test "signatures from another implementation are accepted" {
@@ -127,15 +127,6 @@ expect element([0x30, 0x80, 0, 0], 0x30) is none
 expect element([0x02, 0x87, 0, 0, 0, 0, 0, 0, 1, 5], 0x02) is some((found, _)) and found == [5]
 expect element([0x02, 0x88, 0, 0, 0, 0, 0, 0, 0, 1, 5], 0x02) is none
 expect element([0x02, 0x87, 0xff, 0xff, 0xff, 0xff, 0xff, 0xff, 0xff, 5], 0x02) is none
-
-fn padded(number: Nat, size: Size) -> List<u8> { number.padded_bytes(size) else panic("too large") }
-
-// The block that RFC 8017 signs, in section 9.2.
-fn block_for(message: [u8], size: Size) -> List<u8> {
-  header = "3031300d060960864801650304020105000420"
-  hex = "0001{"ff".repeat(size - 54)}00{header}{codec.hex(sha256(message))}"
-  codec.from_hex(hex) else panic("not hex")
-}
 
 // Returns a key of this many bits, and a signature that it turns into this block. That takes no
 // private key, since a number's cube is the block if the modulus is the difference between them.
