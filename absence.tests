@@ -60,7 +60,7 @@ test "an entry can't be hidden by filing it out of order" {
   expect answer(AnyLog.of([20, 5, 10, 30]), window(11, 29), 2, 3) fails :log_unordered
 }
 
-test "nor by lying about the span of the subtree that holds it" {
+test "an entry can't be hidden by lying about the span of the subtree that holds it" {
   log = AnyLog.of([10, 30, 40, 20])
   var earlier = log.inclusion(0), later = log.inclusion(1)
   earlier.path[1].earliest = at(40)
@@ -125,7 +125,7 @@ test "a proof reads back from JSON" (proof: Proof) {
   expect json.decode<Proof>(json.encode(proof)) == proof
 }
 
-test "so does one with the most distant stamps" {
+test "a proof with the most distant stamps reads back from JSON" {
   entry = Entry { time: each(first_moment(), last_moment()), payload: [] }
   proof = Proof { earlier: :neighbor(Inclusion { index: 0, entry, path: [] }), later: :log_end }
   expect json.decode<Proof>(json.encode(proof)) == proof

@@ -81,7 +81,7 @@ test "an entry from far in the future closes the log until then" {
   expect audit(log, window(11, 29)) == :empty
 }
 
-test "the first and last moments work like any others" {
+test "windows are proved at the first and last moments as at any others" {
   (first, last) = (first_moment(), last_moment())
   var log = AuditLog.new()
   for time in [first, last] { log.append(Entry { time, payload: [] }) }

@@ -14,6 +14,47 @@ fn Auditor.offer(edit self, entries: [Entry]) {
   @follow(sign(log.head()), log.growth_from(@signed.head.size))
 }
 
+// An auditor that started at the first of these sizes, and moved to each of the others.
+fn auditor_through(sizes: [Size]) -> Auditor {
+  var auditor = auditor_at(sizes[0])
+  for size in sizes[1..] { auditor.offer(day()[..size]) }
+  auditor
+}
+
+// Checks the log's own proof for this window, made against its head of this size.
+fn Auditor.ask(self, window: Window, size: Size) -> Verdict {
+  @check_proof(window, log_with(day()).prove_empty_at(window, size))
+}
+
+fn noon() -> Window { between("11:30", "12:30") }
+
+fn evening() -> Window { between("19:00", "20:00") }
+
+// --- Starting ---
+
+test "a new auditor starts from the saved head, unless that was changed" {
+  saved = json.encode(auditor_at(4).signed)
+  var auditor = Auditor.new(key_of(signing_key), json.decode<SignedHead>(saved))
+  auditor.follow(signed_at(7), log_with(day()).prove_growth(4, 7))
+  expect auditor.signed == signed_at(7)
+
+  changed = json.decode<SignedHead>(saved.replace(`"size":4`, `"size":5`))
+  expect Auditor.new(key_of(signing_key), changed) fails BadSignature {}
+}
+
+test "the previous head isn't saved, and doesn't count without an auditor" {
+  key = key_of(signing_key)
+  saved = json.decode<SignedHead>(json.encode(auditor_through([4, 7]).signed))
+  restarted = Auditor.new(key, saved)
+  expect restarted.ask(noon(), 4) fails :not_included
+  expect restarted.ask(noon(), 7) == :empty
+
+  proof = log_with(day()).prove_empty_at(noon(), 4)
+  expect absence.check_proof(heads.check_signature(saved, key), noon(), proof) fails :not_included
+}
+
+// --- Moving to another head ---
+
 test "an auditor follows a log from its empty head, and checks windows against the newest" {
   var auditor = auditor_at(0)
   asked = between("14:00", "14:30")
@@ -26,35 +67,13 @@ test "an auditor follows a log from its empty head, and checks windows against t
   }
 }
 
-test "a log that drops an entry can't get its window called empty" {
+test "another key's head is refused for its signature, whether or not it has grown" {
   var auditor = auditor_at(4)
-  dishonest = log_with(day()[..3] + day()[4..])
-  expect auditor.follow(sign(dishonest.head()), dishonest.prove_growth(4, 6)) fails :not_linked
+  log = log_with(day())
+  foreign = sign(log.head_at(each(3, 4, 7)), vectors.stranger_key, vectors.stranger_exponent)
+  expect Auditor.new(key_of(vectors.stranger_key), foreign).signed == foreign
+  expect auditor.follow(foreign, log.prove_growth(4, 7)) fails BadSignature {}
   expect auditor.signed == signed_at(4)
-
-  lunch = between("12:30", "13:30")
-  expect auditor.check_proof(lunch, dishonest.prove_empty(lunch)) fails :not_included
-
-  auditor.follow(signed_at(7), log_with(day()).prove_growth(4, 7))
-  expect auditor.signed == signed_at(7)
-}
-
-test "nor can it add one to a window that was called empty" {
-  var auditor = auditor_at(5)
-  five = day()[..5]
-  asked = between("14:00", "14:30")
-  proof = log_with(five).prove_empty(asked)
-  expect auditor.check_proof(asked, proof) == :empty
-
-  just_before = Entry { time: clock("15:00") - 1us, payload: ['x'] }
-  expect auditor.offer(five + [event("x", "14:15")]) fails :out_of_order
-  expect auditor.offer(day() + [event("x", "14:15")]) fails :out_of_order
-  expect auditor.offer(five + [just_before]) fails :out_of_order
-  expect auditor.signed == signed_at(5)
-  expect auditor.check_proof(asked, proof) == :empty
-
-  auditor.offer(five + [event("x", "15:00")])
-  expect auditor.signed.head.size == 6
 }
 
 test "an older head and a fork are refused, and the same head is accepted" {
@@ -80,6 +99,37 @@ test "a refused move is shown in plain words" {
     == "an added entry is stamped before an entry of the earlier head"
 }
 
+test "a log that drops an entry can't get its window called empty" {
+  var auditor = auditor_at(4)
+  dishonest = log_with(day()[..3] + day()[4..])
+  expect auditor.follow(sign(dishonest.head()), dishonest.prove_growth(4, 6)) fails :not_linked
+  expect auditor.signed == signed_at(4)
+
+  lunch = between("12:30", "13:30")
+  expect auditor.check_proof(lunch, dishonest.prove_empty(lunch)) fails :not_included
+
+  auditor.follow(signed_at(7), log_with(day()).prove_growth(4, 7))
+  expect auditor.signed == signed_at(7)
+}
+
+test "a log can't add an entry to a window that was called empty" {
+  var auditor = auditor_at(5)
+  five = day()[..5]
+  asked = between("14:00", "14:30")
+  proof = log_with(five).prove_empty(asked)
+  expect auditor.check_proof(asked, proof) == :empty
+
+  just_before = Entry { time: clock("15:00") - 1us, payload: ['x'] }
+  expect auditor.offer(five + [event("x", "14:15")]) fails :out_of_order
+  expect auditor.offer(day() + [event("x", "14:15")]) fails :out_of_order
+  expect auditor.offer(five + [just_before]) fails :out_of_order
+  expect auditor.signed == signed_at(5)
+  expect auditor.check_proof(asked, proof) == :empty
+
+  auditor.offer(five + [event("x", "15:00")])
+  expect auditor.signed.head.size == 6
+}
+
 test "an unsorted first head is followed, and refused only by a proof that shows the disorder" {
   entries = [event("a", "10:00"), event("e", "15:00"), event("d", "13:00")]
   var auditor = auditor_at(0)
@@ -92,50 +142,19 @@ test "an unsorted first head is followed, and refused only by a proof that shows
   expect auditor.check_proof(between("08:00", "09:00"), before_a) == :empty
 }
 
-test "another key's head is refused for its signature, whether or not it has grown" {
-  var auditor = auditor_at(4)
-  log = log_with(day())
-  foreign = sign(log.head_at(each(3, 4, 7)), vectors.stranger_key, vectors.stranger_exponent)
-  expect Auditor.new(key_of(vectors.stranger_key), foreign).signed == foreign
-  expect auditor.follow(foreign, log.prove_growth(4, 7)) fails BadSignature {}
-  expect auditor.signed == signed_at(4)
+// --- Which heads a window proof may be for ---
+
+test "a proof against the head that the auditor moved to is accepted" {
+  auditor = auditor_through([4, 7])
+  expect auditor.ask(noon(), 7) == :empty
+  expect auditor.ask(between("19:00", "20:00"), 7) == :empty_so_far
 }
-
-test "a new auditor starts from the saved head, unless that was changed" {
-  saved = json.encode(auditor_at(4).signed)
-  var auditor = Auditor.new(key_of(signing_key), json.decode<SignedHead>(saved))
-  auditor.follow(signed_at(7), log_with(day()).prove_growth(4, 7))
-  expect auditor.signed == signed_at(7)
-
-  changed = json.decode<SignedHead>(saved.replace(`"size":4`, `"size":5`))
-  expect Auditor.new(key_of(signing_key), changed) fails BadSignature {}
-}
-
-// An auditor that started at the first of these sizes, and moved to each of the others.
-fn auditor_through(sizes: [Size]) -> Auditor {
-  var auditor = auditor_at(sizes[0])
-  for size in sizes[1..] { auditor.offer(day()[..size]) }
-  auditor
-}
-
-// Checks the log's own proof for this window, made against its head of this size.
-fn Auditor.ask(self, window: Window, size: Size) -> Verdict {
-  @check_proof(window, log_with(day()).prove_empty_at(window, size))
-}
-
-fn noon() -> Window { between("11:30", "12:30") }
 
 test "a proof against the previous head is accepted" {
   auditor = auditor_through([4, 7])
   expect auditor.ask(noon(), 4) == :empty
   expect auditor.ask(between("08:00", "09:00"), 4) == :empty
   expect auditor.signed == signed_at(7)
-}
-
-test "so is one against the head that the auditor moved to" {
-  auditor = auditor_through([4, 7])
-  expect auditor.ask(noon(), 7) == :empty
-  expect auditor.ask(between("19:00", "20:00"), 7) == :empty_so_far
 }
 
 test "only one previous head counts" {
@@ -178,16 +197,9 @@ test "a refusal has the held head's reason, where the previous head's differs" {
   expect auditor_through([4, 7]).check_proof(too_long, proof) fails :not_included
 }
 
-test "the previous head isn't saved, and doesn't count without an auditor" {
-  key = key_of(signing_key)
-  saved = json.decode<SignedHead>(json.encode(auditor_through([4, 7]).signed))
-  restarted = Auditor.new(key, saved)
-  expect restarted.ask(noon(), 4) fails :not_included
-  expect restarted.ask(noon(), 7) == :empty
+// --- Proofs that a move has put out of date ---
 
-  proof = log_with(day()).prove_empty_at(noon(), 4)
-  expect absence.check_proof(heads.check_signature(saved, key), noon(), proof) fails :not_included
-}
+expect "{Refusal.out_of_date}" == "the proof is out of date, so ask again under the head held now"
 
 test "the previous head's end marker can't hide an entry that the move added" {
   var auditor = auditor_at(each(0, 4))
@@ -199,9 +211,7 @@ test "the previous head's end marker can't hide an entry that the move added" {
   expect auditor.ask(around_e, size) fails :out_of_date
 }
 
-fn evening() -> Window { between("19:00", "20:00") }
-
-test "nor does it mark the log's end for a window that's still empty" {
+test "the previous head's end marker is out of date even if its window is still empty" {
   asked = each(between("14:00", "14:30"), evening())
   var auditor = auditor_at(4)
   expect auditor.ask(asked, 4) == :empty_so_far
@@ -210,12 +220,21 @@ test "nor does it mark the log's end for a window that's still empty" {
   expect auditor.ask(asked, 4) fails :out_of_date
 }
 
-expect "{Refusal.out_of_date}" == "the proof is out of date, so ask again under the head held now"
-
-test "asking again under the held head gets a verdict" {
+test "a window whose proof is out of date gets a verdict under the held head" {
   auditor = auditor_through([4, 7])
   expect auditor.ask(between("14:00", "14:30"), 7) == :empty
   expect auditor.ask(evening(), 7) == :empty_so_far
+}
+
+test "only a proof against the previous head is out of date" {
+  expect auditor_through([4, 5, 7]).ask(evening(), 5) fails :out_of_date
+  expect auditor_through([4, 5, 7]).ask(evening(), 4) fails :not_adjacent
+  expect auditor_through([0, 7]).ask(between("09:00", "19:00"), 0) fails :out_of_date
+  expect auditor_at(7).ask(evening(), 4) fails :not_adjacent
+
+  alone = heads.check_signature(signed_at(7), key_of(signing_key))
+  proof = log_with(day()).prove_empty_at(evening(), 4)
+  expect absence.check_proof(alone, evening(), proof) fails :not_adjacent
 }
 
 test "an end marker isn't out of date if its proof is damaged, or for another window" {
@@ -232,7 +251,7 @@ test "an end marker isn't out of date if its proof is damaged, or for another wi
   expect auditor.check_proof(between("12:30", "13:30"), proof) fails :not_adjacent
 }
 
-test "nor is a proof that skips an entry" {
+test "a proof that skips an entry is refused as not adjacent, and not as out of date" {
   auditor = auditor_through([4, 7])
   log = log_with(day())
   skipping = each(
@@ -241,15 +260,4 @@ test "nor is a proof that skips an entry" {
   )
 
   expect auditor.check_proof(between("12:30", "13:30"), skipping) fails :not_adjacent
-}
-
-test "only a proof against the previous head is out of date" {
-  expect auditor_through([4, 5, 7]).ask(evening(), 5) fails :out_of_date
-  expect auditor_through([4, 5, 7]).ask(evening(), 4) fails :not_adjacent
-  expect auditor_through([0, 7]).ask(between("09:00", "19:00"), 0) fails :out_of_date
-  expect auditor_at(7).ask(evening(), 4) fails :not_adjacent
-
-  alone = heads.check_signature(signed_at(7), key_of(signing_key))
-  proof = log_with(day()).prove_empty_at(evening(), 4)
-  expect absence.check_proof(alone, evening(), proof) fails :not_adjacent
 }

@@ -23,7 +23,7 @@ test "a log's growth is accepted between any two sizes, after a trip through JSO
   }
 }
 
-test "the first and last moments work like any others" {
+test "growth is checked at the first and last moments as at any others" {
   (first, last) = (first_moment(), last_moment())
   entries = [first, first, last, last].map(time => Entry { time, payload: [] })
   expect offer(entries[..each(0..=4)], entries) returns _
@@ -56,13 +56,13 @@ test "an added entry can't be stamped before the earlier head's latest" {
   expect offer(five, five + [event("x", "15:00")]) returns _
 }
 
-test "the latest stamp needn't be the last entry's" {
+test "added entries are compared with the latest stamp, which needn't be the last entry's" {
   before = [30, 10].map(entry_at)[..]
   expect offer(before, before + [entry_at(20)]) fails :out_of_order
   expect offer(before, before + [entry_at(30)]) returns _
 }
 
-test "other disorder is left to window proofs" {
+test "added entries aren't compared with each other, which is left to window proofs" {
   entries = [10, 30, 20].map(entry_at)
   expect offer(entries[..each(0, 1, 3)], entries) returns _
 }
