@@ -86,7 +86,7 @@ pub fn check_proof(checked: Checked<Head>, window: Window, proof: Proof) -> Verd
 }
 
 fn check_neighbor(head: Head, neighbor: Inclusion) fails Refusal {
-  match tree.placement(neighbor, head.size, head.root) {
+  match tree.placement(neighbor, head) {
     :in_order => {}
     :out_of_order => fail :log_unordered
     :not_included => fail :not_included
@@ -115,5 +115,6 @@ pub spec fn follows(neighbor: Inclusion, head: Head, window: Window) -> Bool {
 }
 
 pub spec fn is_authentic(neighbor: Inclusion, head: Head) -> Bool {
-  model.is_included(neighbor, head.size, head.root) and model.is_in_order(neighbor, head.size)
+  item = model.located(neighbor)
+  model.is_under(item, head) and model.is_in_order(item, head)
 }

@@ -1,20 +1,26 @@
 // Why one root can't stand for two stories, short of a collision.
 
-import ./model { climb, climb_inputs, collide, inputs, is_divided_at, is_included, is_in_order }
-import ./tree { Inclusion, Node }
+import ./heads { Head }
+import ./model {
+  Located, climb, climb_inputs, collide, is_divided_at, is_in_order, is_under, leaf, paths_collide,
+}
+import ./tree { Node }
 
-// An entry that's in order is the only one at its index, has only one path, and divides the others
-// by time.
-pub proof fn inclusions_agree(ours: Inclusion, theirs: Inclusion, size: Int, root: Node?) {
-  require is_included(ours, size, root), is_included(theirs, size, root), is_in_order(ours, size)
-  require not collide(inputs(ours, size), inputs(theirs, size))
+// Under one head, an index has only one entry, with only one path. An entry that's in order divides
+// the others by time.
+pub proof fn entries_agree(ours: Located, theirs: Located, head: Head) {
+  require is_under(ours, head), is_under(theirs, head), not paths_collide(ours, theirs, head)
   claim if theirs.index == ours.index { theirs == ours }
-  claim if theirs.index < ours.index { theirs.entry.time <= ours.entry.time }
-  claim if theirs.index > ours.index { theirs.entry.time >= ours.entry.time }
+  claim if theirs.index < ours.index and is_in_order(ours, head) {
+    theirs.entry.time <= ours.entry.time
+  }
 
-  a = model.leaf(ours.entry)
-  b = model.leaf(theirs.entry)
-  climbs_agree(a, ours.index, ours.path, b, theirs.index, theirs.path, size, ours.entry.time)
+  claim if theirs.index > ours.index and is_in_order(ours, head) {
+    theirs.entry.time >= ours.entry.time
+  }
+
+  (a, b) = (leaf(ours.entry), leaf(theirs.entry))
+  climbs_agree(a, ours.index, ours.path, b, theirs.index, theirs.path, head.size, ours.entry.time)
 }
 
 // The two climbs meet in some node. Its hash fixes both of its children, so each climb's node there

@@ -1,28 +1,10 @@
 // Why a growth proof ties two heads together, short of a collision.
 
-import ./absence
 import ./binding_lemmas { climbs_agree, step }
 import ./growth { GrowthProof, is_linked }
 import ./heads { Head }
-import ./model { climb, climb_inputs, collide, leaf, left_siblings }
-import ./tree { Entry, Inclusion, Node }
-
-// An Inclusion that a proof works out, so its path has no limit on length.
-pub spec data Located { index: Int, entry: Entry, path: List<Node> }
-
-pub spec fn located(inclusion: Inclusion) -> Located {
-  Located { index: inclusion.index, entry: inclusion.entry, path: inclusion.path }
-}
-
-pub spec fn is_under(item: Located, head: Head) -> Bool {
-  0 <= item.index < head.size
-    and climb(leaf(item.entry), item.index, head.size, item.path) == head.root
-}
-
-// All that's hashed on the way from this entry to the head's root.
-pub spec fn inputs_of(item: Located, head: Head) -> [List<u8>] {
-  [model.leaf_input(item.entry)] + climb_inputs(leaf(item.entry), item.index, head.size, item.path)
-}
+import ./model { Located, climb, climb_inputs, collide, inputs_of, is_under, leaf, left_siblings }
+import ./tree { Node }
 
 // All that's hashed on the proof's way to the earlier root.
 pub spec fn old_inputs(proof: GrowthProof, from: Head, to: Head) -> [List<u8>] {
@@ -47,35 +29,6 @@ pub proof fn links_agree(a: GrowthProof, b: GrowthProof, from: Head, to: Head) {
     time = a.nodes[0].latest
     climbs_agree(a.nodes[0], last, a.nodes[1..], b.nodes[0], last, b.nodes[1..], to.size, time)
   }
-}
-
-// Under one head, an index has only one entry.
-pub proof fn entries_agree(a: Located, b: Located, head: Head) {
-  require is_under(a, head), is_under(b, head), a.index == b.index
-  require not collide(inputs_of(a, head), inputs_of(b, head))
-  claim a.entry == b.entry
-
-  climbs_agree(
-    leaf(a.entry),
-    a.index,
-    a.path,
-    leaf(b.entry),
-    b.index,
-    b.path,
-    head.size,
-    a.entry.time,
-  )
-}
-
-// An entry that's in order divides the others under its head by time.
-pub proof fn neighbor_divides(neighbor: Inclusion, item: Located, head: Head) {
-  require absence.is_authentic(neighbor, head), is_under(item, head)
-  require not collide(inputs_of(located(neighbor), head), inputs_of(item, head))
-  claim if item.index <= neighbor.index { item.entry.time <= neighbor.entry.time }
-  claim if item.index >= neighbor.index { item.entry.time >= neighbor.entry.time }
-
-  (a, b, time) = (leaf(neighbor.entry), leaf(item.entry), neighbor.entry.time)
-  climbs_agree(a, neighbor.index, neighbor.path, b, item.index, item.path, head.size, time)
 }
 
 pub proof fn root_spans(node: Node, index: Int, width: Int, path: [Node]) {

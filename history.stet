@@ -1,9 +1,9 @@
 // What holds over all the moves that an auditor makes, however many. None of this is compiled.
 
 import ./growth { GrowthProof }
-import ./growth_lemmas { Located, carried, inputs_of, is_under, new_inputs, old_inputs, traced }
+import ./growth_lemmas { carried, new_inputs, old_inputs, traced }
 import ./heads { Head }
-import ./model { collide }
+import ./model { Located, collide, inputs_of, is_under }
 
 pub spec data Move { head: Head, proof: GrowthProof }
 

@@ -2,6 +2,7 @@
 // package's code.
 
 import sha256 { sha256_of }
+import ./heads { Head }
 import ./tree { Entry, Inclusion, Node }
 
 // A stamp is hashed as its microseconds since 1970, in two's complement.
@@ -113,15 +114,23 @@ pub spec fn links(nodes: [Node], old_size: Int, old_root: Node?, size: Int, root
     and climb(nodes[0], last, size, nodes[1..]) == root
 }
 
-// The entry is at that index of the tree that has this size and root.
-pub spec fn is_included(inclusion: Inclusion, size: Int, root: Node?) -> Bool {
-  inclusion.index < size
-    and root is not none
-    and climb(leaf(inclusion.entry), inclusion.index, size, inclusion.path) == root
+// An entry with its index and its path. The claims use this in place of an Inclusion, since the
+// proofs work out paths of their own, and only a spec type's lists have no limit on their length.
+pub spec data Located { index: Int, entry: Entry, path: List<Node> }
+
+pub spec fn located(inclusion: Inclusion) -> Located {
+  Located { index: inclusion.index, entry: inclusion.entry, path: inclusion.path }
 }
 
-pub spec fn is_in_order(inclusion: Inclusion, size: Int) -> Bool {
-  is_divided_at(inclusion.entry.time, inclusion.index, size, inclusion.path)
+// The entry's path leads from its index to the head's root.
+pub spec fn is_under(item: Located, head: Head) -> Bool {
+  0 <= item.index < head.size
+    and climb(leaf(item.entry), item.index, head.size, item.path) == head.root
+}
+
+// By its path, nothing to the entry's left is later than it, and nothing to its right is earlier.
+pub spec fn is_in_order(item: Located, head: Head) -> Bool {
+  is_divided_at(item.entry.time, item.index, head.size, item.path)
 }
 
 // The node at `index` of the level above this one.
@@ -196,10 +205,9 @@ pub spec fn climb_inputs(node: Node, index: Int, width: Int, path: [Node]) -> [L
   [pair_input(left, right)] + climb_inputs(join(left, right), index / 2, (width + 1) / 2, path[1..])
 }
 
-// All that's hashed on the way from this entry to the root.
-pub spec fn inputs(inclusion: Inclusion, size: Int) -> [List<u8>] {
-  [leaf_input(inclusion.entry)]
-    + climb_inputs(leaf(inclusion.entry), inclusion.index, size, inclusion.path)
+// All that's hashed on the way from this entry to the head's root.
+pub spec fn inputs_of(item: Located, head: Head) -> [List<u8>] {
+  [leaf_input(item.entry)] + climb_inputs(leaf(item.entry), item.index, head.size, item.path)
 }
 
 // Two different inputs, one from each list, have the same SHA-256. Collisions exist, so no claim
@@ -208,4 +216,9 @@ pub spec fn collide(ours: [List<u8>], theirs: [List<u8>]) -> Bool {
   any a in ours {
     any b in theirs { a != b and sha256_of(a) == sha256_of(b) }
   }
+}
+
+// The two entries' paths to this head hold a collision.
+pub spec fn paths_collide(ours: Located, theirs: Located, head: Head) -> Bool {
+  collide(inputs_of(ours, head), inputs_of(theirs, head))
 }

@@ -4,12 +4,12 @@ import json
 import ./absence { Inclusion, Proof, Verdict, Window }
 import ./audit_log { AuditLog, NotEmpty }
 import ./auditor { Auditor }
-import ./binding_lemmas { inclusions_agree }
+import ./binding_lemmas { entries_agree }
 import ./growth { GrowthProof }
-import ./growth_lemmas { Located, inputs_of, is_under, links_agree, located, new_inputs }
+import ./growth_lemmas { links_agree, new_inputs }
 import ./heads { Checked, Head, PublicKey, SignedHead }
 import ./history { Move }
-import ./model
+import ./model { Located, inputs_of, is_under, located, paths_collide }
 import ./rsa_lemmas
 
 // The builder makes a proof for every empty window, and the checker accepts it. The verdict is
@@ -31,24 +31,17 @@ pub proof fn no_entry_is_hidden(
   checked: Checked<Head>,
   window: Window,
   proof: Proof,
-  hidden: Inclusion,
+  hidden: Located,
 ) {
   spec head = heads.head_of(checked)
 
-  require model.is_included(hidden, head.size, head.root)
-  require window.opens <= hidden.entry.time <= window.closes
+  require is_under(hidden, head), window.opens <= hidden.entry.time <= window.closes
 
   claim if absence.check_proof(checked, window, proof) returns _ {
-    has_collision(proof, hidden, head.size)
+    collides_with_proof(hidden, proof, head)
   }
 
-  if absence.is_valid(proof, head, window) and not has_collision(proof, hidden, head.size) {
-    if proof.earlier is :neighbor(earlier) {
-      inclusions_agree(earlier, hidden, head.size, head.root)
-    }
-
-    if proof.later is :neighbor(later) { inclusions_agree(later, hidden, head.size, head.root) }
-  }
+  valid_proof_hides_nothing(head, window, proof, hidden)
 }
 
 // The same, for each entry of an AuditLog.
@@ -63,27 +56,20 @@ pub proof fn no_logged_entry_is_hidden(
   require index < log.entries.size, window.opens <= log.entries[index].time <= window.closes
   claim if absence.check_proof(checked, window, proof) returns _
       and log.inclusion(index, log.entries.size) returns hidden {
-    has_collision(proof, hidden, log.entries.size)
+    collides_with_proof(located(hidden), proof, log.head())
   }
 
   if log.inclusion(index, log.entries.size) returns hidden {
-    no_entry_is_hidden(checked, window, proof, hidden)
+    no_entry_is_hidden(checked, window, proof, located(hidden))
   }
 }
 
 // A neighbor that's accepted is the entry that the log has at that index.
 pub proof fn neighbor_is_genuine(log: AuditLog, neighbor: Inclusion) {
-  spec size = log.entries.size
-
   require absence.is_authentic(neighbor, log.head())
+  claim neighbor.entry == log.entries[neighbor.index] or collides_with_log(neighbor, log)
 
-  claim if log.inclusion(neighbor.index, size) returns real {
-    neighbor.entry == log.entries[neighbor.index] or collides(neighbor, real, size)
-  }
-
-  if log.inclusion(neighbor.index, size) returns real and not collides(neighbor, real, size) {
-    inclusions_agree(neighbor, real, size, log.head().root)
-  }
+  neighbor_is_the_logs_own(log, neighbor)
 }
 
 // `:log_unordered` blames whoever signed the head, so nobody can forge a proof that gets it from an
@@ -100,22 +86,23 @@ pub proof fn honest_log_is_not_blamed(
       or (proof.later is :neighbor(later) and collides_with_log(later, log))
   }
 
-  if proof.earlier is :neighbor(earlier) { included_neighbor_is_in_order(log, earlier) }
+  if proof.earlier is :neighbor(earlier) { neighbor_is_the_logs_own(log, earlier) }
   if proof.later is :neighbor(later) {
-    included_neighbor_is_in_order(log, later)  // The same reason serves for this side.
+    neighbor_is_the_logs_own(log, later)  // The same reason serves for this side.
   }
 }
 
 // Short of a collision, the only path from an index to the log's root is the log's own.
-proof fn included_neighbor_is_in_order(log: AuditLog, neighbor: Inclusion) {
+proof fn neighbor_is_the_logs_own(log: AuditLog, neighbor: Inclusion) {
   spec head = log.head()
+  spec item = located(neighbor)
 
-  claim if model.is_included(neighbor, head.size, head.root) {
-    model.is_in_order(neighbor, head.size) or collides_with_log(neighbor, log)
+  claim if is_under(item, head) and not collides_with_log(neighbor, log) {
+    neighbor.entry == log.entries[neighbor.index] and model.is_in_order(item, head)
   }
 
-  if model.is_included(neighbor, head.size, head.root) and not collides_with_log(neighbor, log) {
-    inclusions_agree(log.inclusion(neighbor.index, head.size), neighbor, head.size, head.root)
+  if is_under(item, head) and not collides_with_log(neighbor, log) {
+    entries_agree(item, located(log.inclusion(neighbor.index, head.size)), head)
   }
 }
 
@@ -197,30 +184,22 @@ fn is_head_of(log: AuditLog, head: Head) -> Bool {
 
 // Whatever heads an auditor moves to, an entry of the one that it holds stays at its index, and no
 // other entry is found there. This holds even if the log is dishonest.
-pub proof fn followed_entry_is_kept(
-  holder: Auditor,
-  moves: [Move],
-  kept: Inclusion,
-  found: Inclusion,
-) {
+pub proof fn followed_entry_is_kept(holder: Auditor, moves: [Move], kept: Located, found: Located) {
   spec first = holder.signed.head
   spec last = history.last_head(first, moves)
-  spec moved = history.forward(located(kept), first, moves)
+  spec moved = history.forward(kept, first, moves)
 
-  require history.is_history(first, moves), model.is_included(kept, first.size, first.root)
-  require not history.collides_forward(located(kept), first, moves)
+  require history.is_history(first, moves), is_under(kept, first)
+  require not history.collides_forward(kept, first, moves)
 
   claim moved.index == kept.index and moved.entry == kept.entry and is_under(moved, last)
-  claim if model.is_included(found, last.size, last.root) and found.index == kept.index {
-    found.entry == kept.entry
-      or model.collide(inputs_of(moved, last), inputs_of(located(found), last))
+  claim if is_under(found, last) and found.index == kept.index {
+    found.entry == kept.entry or paths_collide(moved, found, last)
   }
 
-  history.entry_goes_forward(located(kept), first, moves)
-  if is_under(located(found), last)
-      and found.index == kept.index
-      and not model.collide(inputs_of(moved, last), inputs_of(located(found), last)) {
-    growth_lemmas.entries_agree(moved, located(found), last)
+  history.entry_goes_forward(kept, first, moves)
+  if is_under(found, last) and not paths_collide(moved, found, last) {
+    entries_agree(moved, found, last)
   }
 }
 
@@ -231,23 +210,23 @@ pub proof fn followed_window_stays_empty(
   window: Window,
   proof: Proof,
   moves: [Move],
-  hidden: Inclusion,
+  hidden: Located,
 ) {
   spec first = holder.signed.head
   spec last = history.last_head(first, moves)
-  spec traced = history.backward(located(hidden), first, moves)
+  spec traced = history.backward(hidden, first, moves)
 
-  require history.is_history(first, moves), model.is_included(hidden, last.size, last.root)
+  require history.is_history(first, moves), is_under(hidden, last)
   require window.opens <= hidden.entry.time <= window.closes
 
   claim if holder.check_proof(window, proof) returns :empty {
-    history.collides_backward(located(hidden), first, moves)
+    history.collides_backward(hidden, first, moves)
       or collides_with_answer(traced, holder, window, proof)
   }
 
-  if history.collides_backward(located(hidden), first, moves) { return }
+  if history.collides_backward(hidden, first, moves) { return }
   :neighbor(later) = proof.later else return
-  history.entry_goes_backward(located(hidden), first, moves)
+  history.entry_goes_backward(hidden, first, moves)
   if hidden.index < first.size {
     answer_hides_nothing(holder, window, proof, traced)
   } else if absence.is_valid(proof, first, window) {
@@ -293,13 +272,17 @@ pub proof fn answer_hides_nothing(holder: Auditor, window: Window, proof: Proof,
   }
 }
 
+// Every entry is at or beyond one of the two neighbors, and each neighbor divides the others by
+// time.
 proof fn valid_proof_hides_nothing(head: Head, window: Window, proof: Proof, item: Located) {
-  require absence.is_valid(proof, head, window), is_under(item, head)
-  require not collides_with_proof(item, proof, head)
-  claim item.entry.time < window.opens or item.entry.time > window.closes
+  require is_under(item, head)
+  claim if absence.is_valid(proof, head, window) and not collides_with_proof(item, proof, head) {
+    item.entry.time < window.opens or item.entry.time > window.closes
+  }
 
-  if proof.earlier is :neighbor(earlier) { growth_lemmas.neighbor_divides(earlier, item, head) }
-  if proof.later is :neighbor(later) { growth_lemmas.neighbor_divides(later, item, head) }
+  if not absence.is_valid(proof, head, window) or collides_with_proof(item, proof, head) { return }
+  if proof.earlier is :neighbor(earlier) { entries_agree(located(earlier), item, head) }
+  if proof.later is :neighbor(later) { entries_agree(located(later), item, head) }
 }
 
 // An honest log's proof against an auditor's held or previous head is never taken for a forged one.
@@ -356,25 +339,16 @@ pub fn any_growth_json_can_be_read(proof_json: [u8]) -> GrowthProof {
   json.decode<GrowthProof>(proof_json)
 }
 
-spec fn has_collision(proof: Proof, other: Inclusion, size: Int) -> Bool {
-  (proof.earlier is :neighbor(earlier) and collides(earlier, other, size))
-    or (proof.later is :neighbor(later) and collides(later, other, size))
-}
-
+// The neighbor's path holds a collision with the log's own path from that index.
 spec fn collides_with_log(neighbor: Inclusion, log: AuditLog) -> Bool {
-  neighbor.index < log.entries.size
-    and collides(neighbor, log.inclusion(neighbor.index, log.entries.size), log.entries.size)
+  (index, size) = (neighbor.index, log.entries.size)
+  index < size and paths_collide(located(neighbor), located(log.inclusion(index, size)), log.head())
 }
 
-spec fn collides(a: Inclusion, b: Inclusion, size: Int) -> Bool {
-  model.collide(model.inputs(a, size), model.inputs(b, size))
-}
-
+// The entry's path holds a collision with that of one of the proof's neighbors.
 spec fn collides_with_proof(item: Located, proof: Proof, head: Head) -> Bool {
-  (proof.earlier is :neighbor(earlier)
-      and model.collide(inputs_of(located(earlier), head), inputs_of(item, head)))
-    or (proof.later is :neighbor(later)
-      and model.collide(inputs_of(located(later), head), inputs_of(item, head)))
+  (proof.earlier is :neighbor(earlier) and paths_collide(located(earlier), item, head))
+    or (proof.later is :neighbor(later) and paths_collide(located(later), item, head))
 }
 
 // The path of an entry under the auditor's head holds a collision with the proof. If the proof is

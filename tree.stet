@@ -5,6 +5,7 @@
 // below it, so that a log can't hide an entry by filing it out of order.
 
 import sha256 { sha256 }
+import ./heads { Head }
 import ./model
 import ./tree_lemmas { is_past_level }
 
@@ -239,27 +240,27 @@ pub data Inclusion { index: Size, entry: Entry, path: List<Node> }
 // earlier.
 pub type Placement = in_order | out_of_order | not_included
 
-// Follows the path up a tree that has `size` leaves and this root. The index and the size decide
-// which side each sibling is on, and how many there are, so the path has no say in either.
-pub fn placement(inclusion: Inclusion, size: Size, root: Node?) -> Placement {
-  claim (result is not :not_included) == model.is_included(inclusion, size, root)
-  claim if result is not :not_included {
-    (result is :in_order) == model.is_in_order(inclusion, size)
-  }
+// Follows the path up to the head's root. The index and the head's size decide which side each
+// sibling is on, and how many there are, so the path has no say in either.
+pub fn placement(inclusion: Inclusion, head: Head) -> Placement {
+  spec item = model.located(inclusion)
 
-  if inclusion.index >= size { return :not_included }
+  claim (result is not :not_included) == model.is_under(item, head)
+  claim if result is not :not_included { (result is :in_order) == model.is_in_order(item, head) }
+
+  if inclusion.index >= head.size { return :not_included }
 
   time = inclusion.entry.time
   var node = leaf(inclusion.entry)
   var at: Int = inclusion.index
-  var width: Int = size
+  var width: Int = head.size
   var used = 0
   var is_in_order = true
   while width > 1 {
     invariant 0 <= at < width and 0 <= used <= inclusion.path.size
     invariant model.climb(node, at, width, inclusion.path[used..])
-      == model.climb(model.leaf(inclusion.entry), inclusion.index, size, inclusion.path)
-    invariant model.is_in_order(inclusion, size)
+      == model.climb(model.leaf(inclusion.entry), inclusion.index, head.size, inclusion.path)
+    invariant model.is_in_order(item, head)
       == (is_in_order and model.is_divided_at(time, at, width, inclusion.path[used..]))
     decreases width
 
@@ -279,6 +280,6 @@ pub fn placement(inclusion: Inclusion, size: Size, root: Node?) -> Placement {
     width = (width + 1) / 2
   }
 
-  if used < inclusion.path.size or root != node { return :not_included }
+  if used < inclusion.path.size or head.root != node { return :not_included }
   if is_in_order { :in_order } else { :out_of_order }
 }

@@ -46,11 +46,10 @@ test "the root spans all the entries, in whatever order they come" (entries: Lis
 test "each entry's path places it at its own index and at no other" {
   size = each(1..20)
   log = AnyLog.new(List.filled_by(size, i => entry_at(i)))
-  root = log.tree.root()
   for index in 0..size {
     honest = log.inclusion(index)
     for claimed in 0..size + 2 {
-      expect placement(Inclusion { ..honest, index: claimed }, size, root)
+      expect placement(Inclusion { ..honest, index: claimed }, log.head())
         == if claimed == index { Placement.in_order } else { Placement.not_included }
     }
   }
@@ -81,17 +80,16 @@ test "a changed entry or path isn't included" {
     :too_long => inclusion.path.push(inclusion.path[step])
   }
 
-  expect placement(inclusion, 7, log.tree.root()) == :not_included
+  expect placement(inclusion, log.head()) == :not_included
 }
 
 test "an entry is out of order if any other is on the wrong side of it" (stamps: FewStamps<20>) {
   entries = stamps.map(stamp => entry_at(stamp % 8))
   log = AnyLog.new(entries)
-  root = log.tree.root()
   for index, entry in entries {
     is_in_order = entries[..index].all(other => other.time <= entry.time)
       and entries[index..].all(other => other.time >= entry.time)
-    expect placement(log.inclusion(index), entries.size, root)
+    expect placement(log.inclusion(index), log.head())
       == if is_in_order { Placement.in_order } else { Placement.out_of_order }
   }
 }
