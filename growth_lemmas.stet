@@ -1,6 +1,6 @@
 // Why a growth proof ties two heads together, short of a collision.
 
-import ./binding_lemmas { climbs_agree, step }
+import ./binding_lemmas { climbs_agree, climbs_keep_order, step }
 import ./growth { GrowthProof, is_linked }
 import ./heads { Head }
 import ./model { Located, climb, climb_inputs, collide, inputs_of, is_under, leaf, left_siblings }
@@ -26,8 +26,7 @@ pub proof fn links_agree(a: GrowthProof, b: GrowthProof, from: Head, to: Head) {
 
   if a.nodes.size > 0 {
     last = from.size - 1
-    time = a.nodes[0].latest
-    climbs_agree(a.nodes[0], last, a.nodes[1..], b.nodes[0], last, b.nodes[1..], to.size, time)
+    climbs_agree(a.nodes[0], last, a.nodes[1..], b.nodes[0], last, b.nodes[1..], to.size)
   }
 }
 
@@ -58,7 +57,7 @@ pub proof fn entry_is_carried(item: Located, proof: GrowthProof, from: Head, to:
   old_path_is_all_left(last, to.size, path)
   start = leaf(item.entry)
   if item.index == last {
-    climbs_agree(start, last, item.path, node, last, old_path, from.size, item.entry.time)
+    climbs_agree(start, last, item.path, node, last, old_path, from.size)
   } else {
     reroute(start, item.index, item.path, last, node, from.size, old_path, node, to.size, path)
   }
@@ -90,8 +89,10 @@ pub proof fn entry_is_traced(item: Located, proof: GrowthProof, from: Head, to: 
   start = leaf(item.entry)
   if item.index < last {
     reroute(start, item.index, item.path, last, node, to.size, path, node, from.size, old_path)
+  } else if item.index == last {
+    climbs_agree(node, last, path, start, last, item.path, to.size)
   } else if from.root is some(root) {
-    climbs_agree(node, last, path, start, item.index, item.path, to.size, root.latest)
+    climbs_keep_order(node, last, path, start, item.index, item.path, to.size, root.latest)
   }
 }
 
@@ -164,7 +165,7 @@ proof fn reroute(
     == climb(c, last, c_width, c_path)
 
   if index / 2 == last / 2 {
-    climbs_agree(a, index, a_path, b, last, b_path, b_width, a.latest)
+    climbs_agree(a, index, a_path, b, last, b_path, b_width)
     return
   }
 
