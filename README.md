@@ -345,8 +345,8 @@ unless someone has found a SHA-256 collision: a case that broke one would contai
   `check_growth`, `PublicKey.from_der`, an `Auditor`'s calls, the log's `append` and its calls that
   give heads and proofs, and `json.decode` of a `Proof`, a `GrowthProof` or a `SignedHead`.
 
-The laws that span both sides are in proved.stet. The claims use the terms that model.stet and
-rsa_model.stet define, and those about following also use history.stet's and growth_lemmas.stet's.
+The laws that span both sides are in proved.stet. The terms that the claims use are in terms/, and
+the steps that prove them are in lemmas/.
 
 ## Where the proofs stop
 

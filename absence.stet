@@ -9,7 +9,7 @@ must only panic explicitly
 
 import json { Json }
 import ./heads { Checked, Head }
-import ./model
+import ./terms/model
 import ./tree
 
 pub type Entry = tree.Entry

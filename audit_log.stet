@@ -7,7 +7,7 @@ must only panic explicitly
 import ./absence { Entry, Inclusion, Proof, Window }
 import ./growth { GrowthProof }
 import ./heads { Head, Node }
-import ./model
+import ./terms/model
 import ./tree { Tree }
 
 pub type AuditLog { pub readonly entries: List<Entry>, tree: Tree }

@@ -8,7 +8,7 @@ must only panic explicitly
 
 import json { Json }
 import ./heads { Checked, Head, Node }
-import ./model
+import ./terms/model
 import ./tree
 
 // The leaf of the earlier head's last entry, and then that leaf's path under the later head. The

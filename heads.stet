@@ -6,7 +6,7 @@ pub module
 must only panic explicitly
 
 import json { Json }
-import ./model
+import ./terms/model
 import ./rsa
 import ./tree
 

@@ -4,13 +4,18 @@ import json
 import ./absence { Inclusion, Proof, Verdict, Window }
 import ./audit_log { AuditLog, NotEmpty }
 import ./auditor { Auditor }
-import ./binding_lemmas { entries_agree }
+import ./lemmas/binding_lemmas { entries_agree }
 import ./growth { GrowthProof }
-import ./growth_lemmas { links_agree, new_inputs }
+import ./lemmas/growth_lemmas { links_agree }
+import ./lemmas/history_lemmas
 import ./heads { Checked, Head, PublicKey, SignedHead }
-import ./history { Move }
-import ./model { Located, inputs_of, is_under, located, paths_collide }
-import ./rsa_lemmas
+import ./terms/history { Move }
+import ./terms/collisions {
+  collide, collides_backward, collides_forward, collides_with_answer, collides_with_log,
+  collides_with_proof, new_inputs, paths_collide,
+}
+import ./terms/model { Located, is_under, located }
+import ./lemmas/rsa_lemmas
 
 // The builder makes a proof for every empty window, and the checker accepts it. The verdict is
 // `:empty` as soon as the log has an entry after the window.
@@ -167,12 +172,12 @@ pub proof fn honest_growth_is_not_blamed(
   claim if to.size < from.size { growth.check_growth(earlier, later, proof) fails :older }
   claim if log.prove_growth(from.size, to.size) returns own and proof != own {
     growth.check_growth(earlier, later, proof) fails :not_linked
-      or model.collide(new_inputs(proof, from, to), new_inputs(own, from, to))
+      or collide(new_inputs(proof, from, to), new_inputs(own, from, to))
   }
 
   if log.prove_growth(from.size, to.size) returns own
       and growth.is_linked(proof, from, to)
-      and not model.collide(new_inputs(proof, from, to), new_inputs(own, from, to)) {
+      and not collide(new_inputs(proof, from, to), new_inputs(own, from, to)) {
     links_agree(proof, own, from, to)
   }
 }
@@ -190,14 +195,14 @@ pub proof fn followed_entry_is_kept(holder: Auditor, moves: [Move], kept: Locate
   spec moved = history.forward(kept, first, moves)
 
   require history.is_history(first, moves), is_under(kept, first)
-  require not history.collides_forward(kept, first, moves)
+  require not collides_forward(kept, first, moves)
 
   claim moved.index == kept.index and moved.entry == kept.entry and is_under(moved, last)
   claim if is_under(found, last) and found.index == kept.index {
     found.entry == kept.entry or paths_collide(moved, found, last)
   }
 
-  history.entry_goes_forward(kept, first, moves)
+  history_lemmas.entry_goes_forward(kept, first, moves)
   if is_under(found, last) and not paths_collide(moved, found, last) {
     entries_agree(moved, found, last)
   }
@@ -220,13 +225,12 @@ pub proof fn followed_window_stays_empty(
   require window.opens <= hidden.entry.time <= window.closes
 
   claim if holder.check_proof(window, proof) returns :empty {
-    history.collides_backward(hidden, first, moves)
-      or collides_with_answer(traced, holder, window, proof)
+    collides_backward(hidden, first, moves) or collides_with_answer(traced, holder, window, proof)
   }
 
-  if history.collides_backward(hidden, first, moves) { return }
+  if collides_backward(hidden, first, moves) { return }
   :neighbor(later) = proof.later else return
-  history.entry_goes_backward(hidden, first, moves)
+  history_lemmas.entry_goes_backward(hidden, first, moves)
   if hidden.index < first.size {
     answer_hides_nothing(holder, window, proof, traced)
   } else if absence.is_valid(proof, first, window) {
@@ -260,12 +264,7 @@ pub proof fn answer_hides_nothing(holder: Auditor, window: Window, proof: Proof,
   link = holder.previous_link()
   growth_lemmas.entry_is_traced(hidden, link, previous, held)
   if hidden.index < previous.size {
-    valid_proof_hides_nothing(
-      previous,
-      window,
-      proof,
-      growth_lemmas.traced(hidden, link, previous, held),
-    )
+    valid_proof_hides_nothing(previous, window, proof, history.traced(hidden, link, previous, held))
   } else {
     // The move added this entry, so it's stamped no earlier than the later neighbor.
     growth_lemmas.root_spans(model.leaf(later.entry), later.index, previous.size, later.path)
@@ -308,7 +307,7 @@ pub proof fn heads_are_signed_apart(a: Head, b: Head) {
 pub proof fn signature_serves_one_head(a: SignedHead, b: SignedHead, key: PublicKey) {
   require a.signature == b.signature, a.head != b.head
   claim if heads.check_signature(a, key) returns _ and heads.check_signature(b, key) returns _ {
-    model.collide([a.head.bytes_to_sign()], [b.head.bytes_to_sign()])
+    collide([a.head.bytes_to_sign()], [b.head.bytes_to_sign()])
   }
 
   rsa_lemmas.block_fixes_digest(a.head.bytes_to_sign(), b.head.bytes_to_sign(), a.signature.size)
@@ -337,27 +336,4 @@ pub fn any_growth_json_can_be_read(proof_json: [u8]) -> GrowthProof {
   claim terminates
 
   json.decode<GrowthProof>(proof_json)
-}
-
-// The neighbor's path holds a collision with the log's own path from that index.
-spec fn collides_with_log(neighbor: Inclusion, log: AuditLog) -> Bool {
-  (index, size) = (neighbor.index, log.entries.size)
-  index < size and paths_collide(located(neighbor), located(log.inclusion(index, size)), log.head())
-}
-
-// The entry's path holds a collision with that of one of the proof's neighbors.
-spec fn collides_with_proof(item: Located, proof: Proof, head: Head) -> Bool {
-  (proof.earlier is :neighbor(earlier) and paths_collide(located(earlier), item, head))
-    or (proof.later is :neighbor(later) and paths_collide(located(later), item, head))
-}
-
-// The path of an entry under the auditor's head holds a collision with the proof. If the proof is
-// for the previous head, it may hold one with the growth proof from there instead.
-spec fn collides_with_answer(item: Located, holder: Auditor, window: Window, proof: Proof) -> Bool {
-  held = holder.signed.head
-  if absence.is_valid(proof, held, window) { return collides_with_proof(item, proof, held) }
-  previous = holder.previous_head() else return false
-  link = holder.previous_link()
-  model.collide(inputs_of(item, held), new_inputs(link, previous, held))
-    or collides_with_proof(growth_lemmas.traced(item, link, previous, held), proof, previous)
 }

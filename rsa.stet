@@ -4,8 +4,8 @@
 import big { Nat }
 import cursor
 import sha256 { sha256 }
-import ./rsa_lemmas
-import ./rsa_model
+import ./lemmas/rsa_lemmas
+import ./terms/rsa_model
 
 // RFC 6962 asks this of a log's key, since a shorter one may be factored.
 const min_modulus_bits = 2048

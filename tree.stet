@@ -6,8 +6,8 @@
 
 import sha256 { sha256 }
 import ./heads { Head }
-import ./model
-import ./tree_lemmas { is_past_level }
+import ./terms/model
+import ./lemmas/tree_lemmas { is_past_level }
 
 pub data Entry { time: Moment, payload: List<u8> }
 

@@ -92,7 +92,8 @@ refused 'unmet-trait: .*json.Json'
 # It could do so by another name, or by giving the seal a format, so this lists every line of the
 # package that does more with `Checked` than import it or take one as a parameter.
 # Before you add a function to the list, give it a claim, or mark it as `restricted`.
-sed -E '/^ *\/\//d; /^import /d; s/(checked|earlier|later): Checked<Head>//g' "$package"/*.stet |
+sed -E '/^ *\/\//d; /^import /d; s/(checked|earlier|later): Checked<Head>//g' \
+  deps/audit.absence/*.stet deps/audit.absence/*/*.stet |
   grep -E '\b(Checked|reveal|sealed)\b|^part ' > seal_lines
 diff - seal_lines <<END
   previous: Checked<Head>?,

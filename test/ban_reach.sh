@@ -87,8 +87,7 @@ ban src/later/main.stet
 refused other/absence src/later/main.stet -o tmp/later
 
 # Files that were copied into the project need a line of their own.
-mkdir src/vendor
-cp deps/audit.absence/*.stet src/vendor
+cp -R deps/audit.absence src/vendor
 rm src/vendor/package.stet
 sed -i 's|other/absence|/src/vendor|' src/later/main.stet
 sed -i "/^limits/a\\  $copied_files_line" package.stet

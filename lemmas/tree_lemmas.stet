@@ -1,10 +1,10 @@
 // Why a tree's roots and paths are those of its leaves, and why those paths are accepted.
 
-import ./model {
+import ../terms/model {
   climb, is_divided_at, is_followed_from, is_sorted, is_tree, left_siblings, level_above, path_of,
   root_of,
 }
-import ./tree { Node }
+import ../tree { Node }
 
 pub proof fn next_level_is_above(levels: [List<Node>], height: Int) {
   require is_tree(levels), 0 <= height < levels.size - 1

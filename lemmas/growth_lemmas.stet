@@ -1,23 +1,12 @@
 // Why a growth proof ties two heads together, short of a collision.
 
-import ./binding_lemmas { climbs_agree, climbs_keep_order, step }
-import ./growth { GrowthProof, is_linked }
-import ./heads { Head }
-import ./model { Located, climb, climb_inputs, collide, inputs_of, is_under, leaf, left_siblings }
-import ./tree { Node }
-
-// All that's hashed on the proof's way to the earlier root.
-pub spec fn old_inputs(proof: GrowthProof, from: Head, to: Head) -> [List<u8>] {
-  if proof.nodes.size == 0 { return [] }
-  last = from.size - 1
-  climb_inputs(proof.nodes[0], last, from.size, left_siblings(last, to.size, proof.nodes[1..]))
-}
-
-// All that's hashed on the proof's way to the later root.
-pub spec fn new_inputs(proof: GrowthProof, from: Head, to: Head) -> [List<u8>] {
-  if proof.nodes.size == 0 { return [] }
-  climb_inputs(proof.nodes[0], from.size - 1, to.size, proof.nodes[1..])
-}
+import ../growth { GrowthProof, is_linked }
+import ../heads { Head }
+import ../terms/collisions { climb_inputs, collide, inputs_of, new_inputs, old_inputs }
+import ../terms/history { carried, rerouted, traced }
+import ../terms/model { Located, climb, is_under, leaf, left_siblings, step }
+import ../tree { Node }
+import ./binding_lemmas { climbs_agree, climbs_keep_order }
 
 pub proof fn links_agree(a: GrowthProof, b: GrowthProof, from: Head, to: Head) {
   require is_linked(a, from, to), is_linked(b, from, to)
@@ -39,13 +28,6 @@ pub proof fn root_spans(node: Node, index: Int, width: Int, path: [Node]) {
   root_spans(next.node, index / 2, (width + 1) / 2, next.path)
 }
 
-// The same entry at the same index, with its path under the later head.
-pub spec fn carried(item: Located, proof: GrowthProof, from: Head, to: Head) -> Located {
-  if proof.nodes.size == 0 { return item }
-  path = rerouted(item.index, item.path, proof.nodes[0], from.size - 1, to.size, proof.nodes[1..])
-  Located { ..item, path }
-}
-
 pub proof fn entry_is_carried(item: Located, proof: GrowthProof, from: Head, to: Head) {
   require is_linked(proof, from, to), is_under(item, from)
   require not collide(inputs_of(item, from), old_inputs(proof, from, to))
@@ -60,17 +42,6 @@ pub proof fn entry_is_carried(item: Located, proof: GrowthProof, from: Head, to:
     climbs_agree(start, last, item.path, node, last, old_path, from.size)
   } else {
     reroute(start, item.index, item.path, last, node, from.size, old_path, node, to.size, path)
-  }
-}
-
-// The same entry at the same index, with its path under the earlier head.
-pub spec fn traced(item: Located, proof: GrowthProof, from: Head, to: Head) -> Located {
-  if proof.nodes.size == 0 { return item }
-  last = from.size - 1
-  old_path = left_siblings(last, to.size, proof.nodes[1..])
-  Located {
-    ..item,
-    path: rerouted(item.index, item.path, proof.nodes[0], last, from.size, old_path),
   }
 }
 
@@ -118,24 +89,6 @@ proof fn new_climb_is_later(old_node: Node, new_node: Node, last: Int, width: In
   next = step(new_node, last, width, path)
   old_above = if last % 2 == 1 and path.size > 0 { model.join(path[0], old_node) } else { old_node }
   new_climb_is_later(old_above, next.node, last / 2, (width + 1) / 2, next.path)
-}
-
-// Follows `path` up from `index` until it meets the climb from `node`, which is at `last` in a
-// level of `width` nodes, and then follows that climb's path.
-spec fn rerouted(
-  index: Int,
-  path: [Node],
-  node: Node,
-  last: Int,
-  width: Int,
-  last_path: [Node],
-) -> [Node] {
-  decreases last
-
-  if not (0 <= index < last) or path.size == 0 { return last_path }
-  next = step(node, last, width, last_path)
-  if index / 2 == last / 2 { return [node] + next.path }
-  [path[0]] + rerouted(index / 2, path[1..], next.node, last / 2, (width + 1) / 2, next.path)
 }
 
 // `b` and `c` climb from `last` in two trees, past the same siblings on the left. In b's tree, `a`

@@ -2,7 +2,7 @@
 
 import big { bit_size }
 import sha256 { sha256_of }
-import ./rsa_model { block }
+import ../terms/rsa_model { block }
 
 // A number takes `size` bytes exactly when its bits round up to that many.
 pub proof fn size_in_bytes(n: Int, size: Int) {

@@ -2,8 +2,8 @@
 // package's code.
 
 import sha256 { sha256_of }
-import ./heads { Head }
-import ./tree { Entry, Inclusion, Node }
+import ../heads { Head }
+import ../tree { Entry, Inclusion, Node }
 
 // A stamp is hashed as its microseconds since 1970, in two's complement.
 pub spec fn time_bytes(time: Moment) -> [u8] {
@@ -63,6 +63,16 @@ pub spec fn climb(node: Node, index: Int, width: Int, path: [Node]) -> Node? {
   if path.size == 0 { return none }
   above = if index % 2 == 0 { join(node, path[0]) } else { join(path[0], node) }
   climb(above, index / 2, (width + 1) / 2, path[1..])
+}
+
+// Where a climb is after one level.
+pub spec data Step { node: Node, path: List<Node> }
+
+pub spec fn step(node: Node, index: Int, width: Int, path: [Node]) -> Step {
+  if (index % 2 == 0 and index + 1 == width) or path.size == 0 { return Step { node, path } }
+
+  (left, right) = if index % 2 == 0 { (node, path[0]) } else { (path[0], node) }
+  Step { node: join(left, right), path: path[1..] }
 }
 
 // Along that path, no sibling on the left is later than `time`, and none on the right is earlier.
@@ -190,35 +200,4 @@ pub spec fn path_of(level: [Node], index: Int) -> [Node] {
 pub spec fn is_sorted(level: [Node]) -> Bool {
   (every node in level { node.earliest <= node.latest })
     and every i in 1..level.size { level[i - 1].latest <= level[i].earliest }
-}
-
-// All that `climb` hashes.
-pub spec fn climb_inputs(node: Node, index: Int, width: Int, path: [Node]) -> [List<u8>] {
-  decreases width
-
-  if width <= 1 or path.size == 0 { return [] }
-  if index % 2 == 0 and index + 1 == width {
-    return climb_inputs(node, index / 2, (width + 1) / 2, path)
-  }
-
-  (left, right) = if index % 2 == 0 { (node, path[0]) } else { (path[0], node) }
-  [pair_input(left, right)] + climb_inputs(join(left, right), index / 2, (width + 1) / 2, path[1..])
-}
-
-// All that's hashed on the way from this entry to the head's root.
-pub spec fn inputs_of(item: Located, head: Head) -> [List<u8>] {
-  [leaf_input(item.entry)] + climb_inputs(leaf(item.entry), item.index, head.size, item.path)
-}
-
-// Two different inputs, one from each list, have the same SHA-256. Collisions exist, so no claim
-// may assume otherwise. The laws say that whoever cheats has one in hand.
-pub spec fn collide(ours: [List<u8>], theirs: [List<u8>]) -> Bool {
-  any a in ours {
-    any b in theirs { a != b and sha256_of(a) == sha256_of(b) }
-  }
-}
-
-// The two entries' paths to this head hold a collision.
-pub spec fn paths_collide(ours: Located, theirs: Located, head: Head) -> Bool {
-  collide(inputs_of(ours, head), inputs_of(theirs, head))
 }

@@ -1,10 +1,9 @@
 // Why one root can't stand for two stories, short of a collision.
 
-import ./heads { Head }
-import ./model {
-  Located, climb, climb_inputs, collide, is_divided_at, is_in_order, is_under, leaf, paths_collide,
-}
-import ./tree { Node }
+import ../heads { Head }
+import ../terms/collisions { climb_inputs, collide, paths_collide }
+import ../terms/model { Located, climb, is_divided_at, is_in_order, is_under, leaf, step }
+import ../tree { Node }
 
 // Under one head, an index has only one entry, with only one path. An entry that's in order divides
 // the others by time.
@@ -98,16 +97,6 @@ pub proof fn climbs_keep_order(
   theirs = step(b, j, width, b_path)
   half = (width + 1) / 2
   climbs_keep_order(ours.node, i / 2, ours.path, theirs.node, j / 2, theirs.path, half, time)
-}
-
-// Where a climb is after one level.
-pub spec data Step { node: Node, path: List<Node> }
-
-pub spec fn step(node: Node, index: Int, width: Int, path: [Node]) -> Step {
-  if (index % 2 == 0 and index + 1 == width) or path.size == 0 { return Step { node, path } }
-
-  (left, right) = if index % 2 == 0 { (node, path[0]) } else { (path[0], node) }
-  Step { node: model.join(left, right), path: path[1..] }
 }
 
 proof fn pair_input_is_unique(a_left: Node, a_right: Node, b_left: Node, b_right: Node) {
