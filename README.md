@@ -345,7 +345,7 @@ unless someone has found a SHA-256 collision: a case that broke one would contai
   `check_growth`, `PublicKey.from_der`, an `Auditor`'s calls, the log's `append` and its calls that
   give heads and proofs, and `json.decode` of a `Proof`, a `GrowthProof` or a `SignedHead`.
 
-The laws that span both sides are in proved.stet. The terms that the claims use are in terms/, and
+The laws that span both sides are in laws/. The terms that the claims use are in terms/, and
 the steps that prove them are in lemmas/.
 
 ## Where the proofs stop

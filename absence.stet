@@ -93,7 +93,7 @@ fn check_neighbor(head: Head, neighbor: Inclusion) fails Refusal {
   }
 }
 
-// The proofs that the checker accepts. proved.stet shows that none of them hides an entry.
+// The proofs that the checker accepts. laws/one_head.stet shows that none hides an entry.
 pub spec fn is_valid(proof: Proof, head: Head, window: Window) -> Bool {
   match (proof.earlier, proof.later) {
     (:log_start, :log_end) => head.size == 0

@@ -105,8 +105,8 @@ fn check_link(old_size: Size, old_root: Node, to: Head, nodes: [Node]) fails Gro
   if not is_ordered { fail :out_of_order }
 }
 
-// The proofs that the checker accepts. proved.stet shows that none of them lets a log do more than
-// grow.
+// The proofs that the checker accepts. laws/following.stet shows that none of them lets a log do
+// more than grow.
 pub spec fn is_valid(proof: GrowthProof, from: Head, to: Head) -> Bool {
   is_linked(proof, from, to) and is_in_order(proof, from, to)
 }

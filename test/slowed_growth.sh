@@ -5,7 +5,7 @@ set -e
 
 work=$(mktemp -d)
 trap 'rm -rf "$work"' EXIT
-cp -R ./*.stet lemmas terms bench test "$work"
+cp -R ./*.stet laws lemmas terms bench test "$work"
 cd "$work"
 
 sed -i '/^  GrowthProof { nodes: @tree.link(from, to) }$/i\
