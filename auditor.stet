@@ -15,6 +15,10 @@ pub type Auditor {
   pub readonly signed: SignedHead,
   checked: Checked<Head>,
   previous: Checked<Head>?,
+
+  // The growth proof from `previous` to the held head. The laws need it to show that a window proof
+  // for the previous head hides nothing under the held one. No code does, so a build leaves it out.
+  // Until there's a previous head, nothing reads it, and the default only fills the field.
   link: ProofOnly<GrowthProof> = proof_only(GrowthProof { nodes: [] }),
 }
   claim @key.verifies(@signed.head.bytes_to_sign(), @signed.signature)

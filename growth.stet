@@ -84,7 +84,7 @@ fn check_link(old_size: Size, old_root: Node, to: Head, nodes: [Node]) fails Gro
       == (is_ordered and model.is_followed_from(old_root.latest, at, width, nodes[used..]))
     decreases width
 
-    if at % 2 == 1 or at + 1 < width {
+    if tree.has_sibling(at, width) {
       sibling = nodes.get(used) else fail :not_linked
       used += 1
       if at % 2 == 0 {

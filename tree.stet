@@ -47,8 +47,9 @@ pub fn join(left: Node, right: Node) -> Node {
   }
 }
 
-// Keeps every node, so that reading the root or a path needs no hashing. The first level has the
-// leaves, and the last has the root, if there is one.
+// Keeps every node, so the root and the paths at the newest size need no hashing. Those at an
+// earlier size take at most one hash for each level. The first level has the leaves, and the last
+// has the root, if there is one.
 pub type Tree { levels: List<List<Node>> }
   claim model.is_tree(@levels)
 
@@ -68,8 +69,16 @@ pub fn Tree.root(self) -> Node? {
   try @levels[@levels.size - 1].first()
 }
 
-// Returns the root that the tree had at this size. Only the last node of each level has changed
-// since, so this hashes at most once for each.
+// At an earlier size, each level was the start of what it is now, except that its last node may
+// have covered fewer leaves. That node is the level's edge, and it isn't stored, so it has to be
+// worked out again. Given the edge at index `last` of this level, this returns the next level's.
+fn edge_above(level: [Node], last: Int, edge: Node) -> Node {
+  require 0 <= last < level.size
+
+  if last % 2 == 1 { join(level[last - 1], edge) } else { edge }
+}
+
+// Returns the root that the tree had at this size, which is the top level's edge.
 pub fn Tree.root_at(self, size: Int) -> Node? {
   require 0 <= size <= @levels[0].size
   claim result == model.root_of(@leaves()[..size])
@@ -82,7 +91,7 @@ pub fn Tree.root_at(self, size: Int) -> Node? {
     invariant is_past_level(past, @levels, height) and past.size == last + 1 and past[last] == edge
     invariant model.root_of(past) == model.root_of(@leaves()[..size])
 
-    if last % 2 == 1 { edge = join(level[last - 1], edge) }
+    edge = edge_above(level, last, edge)
     last /= 2
 
     // One level up, the past tree again differs from this one only in its last node.
@@ -161,7 +170,8 @@ pub fn Tree.path(self, index: Int) -> List<Node> {
   path
 }
 
-// Returns the path that this leaf had when the tree had this size.
+// Returns the path that this leaf had when the tree had this size. A sibling may be a level's edge,
+// so this works those out on its way up, as `root_at` does.
 pub fn Tree.path_at(self, index: Int, size: Int) -> List<Node> {
   require 0 <= index < size <= @levels[0].size
   claim result == model.path_of(@leaves()[..size], index)
@@ -187,12 +197,12 @@ pub fn Tree.path_at(self, index: Int, size: Int) -> List<Node> {
     invariant 0 <= at <= last
     invariant path + model.path_of(past, at) == model.path_of(@leaves()[..size], index)
 
-    sibling = sibling_index(at)
-    if sibling <= last {
+    if has_sibling(at, last + 1) {
+      sibling = sibling_index(at)
       path.push(if sibling == last { edge } else { level[sibling] })
     }
 
-    if last % 2 == 1 { edge = join(level[last - 1], edge) }
+    edge = edge_above(level, last, edge)
     at /= 2
     last /= 2
     spec past = model.level_above(past)
@@ -233,6 +243,13 @@ fn sibling_index(index: Int) -> Int {
   if index % 2 == 0 { index + 1 } else { index - 1 }
 }
 
+// In a level of `width` nodes, only the last can lack a sibling, and it then moves up unchanged.
+pub fn has_sibling(index: Int, width: Int) -> Bool {
+  require 0 <= index < width
+
+  sibling_index(index) < width
+}
+
 // An entry, its position in the log, and the path that shows it to be there.
 pub data Inclusion { index: Size, entry: Entry, path: List<Node> }
 
@@ -264,7 +281,7 @@ pub fn placement(inclusion: Inclusion, head: Head) -> Placement {
       == (is_in_order and model.is_divided_at(time, at, width, inclusion.path[used..]))
     decreases width
 
-    if sibling_index(at) < width {
+    if has_sibling(at, width) {
       sibling = inclusion.path.get(used) else return :not_included
       used += 1
       if at % 2 == 0 {
