@@ -1,106 +1,103 @@
 #!/bin/sh
-# Builds small programs against the package, to show that a harness can skip the signature check,
-# and that an auditor who bans the marked call has no other way to a checked head.
+# Follows README.md's directions for the ban in new projects. Every program in them has to build as
+# it is, and none may build with the marked call, from either of two copies of the package.
 set -e
 
-package=$PWD
-work=$(mktemp -d)
-trap 'rm -rf "$work"' EXIT
-cd "$work"
-mkdir src
-cp "$package/package.stet" .
-stet add "$package" audit/absence
-cp package.stet no_limits
+. test/support/scratch.sh
+. test/support/readme.sh
 
-# Writes a program that gets its checked head from the expression $1, with any imports in $2.
-program() {
-  cat > src/main.stet <<END
-import audit/absence/heads
-$2
+call='heads.head_of(heads.skip_signature_check(heads.Head { size: 0, root: none })).size'
 
-fn main() {
-  head = heads.Head { size: 0, root: none }
-  checked: heads.Checked<heads.Head> = $1
-  Console.print("size {heads.head_of(checked).size}")
-}
-END
-}
-
+# README.md's first two steps. The arguments are the paths of the programs that have no block.
 ban() {
-  { cat no_limits; printf 'limits\n  nobody may use %s\n' "$1"; } > package.stet
+  add_limit "$ban_line"
+  for path; do printf '\nlimits %s\n  %s\n' "$path" "$ban_line" >> package.stet; done
 }
 
-# The build has to fail, with the error $1.
+# The build with the other arguments has to fail, because of the marked call in the copy $1.
 refused() {
-  if stet build > output 2>&1; then
-    echo "built, but should have been refused with $1"
-    exit 1
-  fi
-  grep -q "error: $1" output || { cat output; exit 1; }
+  banned=$1/heads.skip_signature_check
+  shift
+  fails_with "error: over-limits: .*$banned" stet build "$@"
 }
 
-program 'heads.skip_signature_check(head)'
-stet build
-test "$(tmp/main)" = "size 0"
+# Prints a command that makes the marked call, from the copy $1.
+harness() {
+  printf 'import %s/heads\n\nfn main() { Console.print("{%s}") }\n' "$1" "$call"
+}
 
-ban 'other opt-outs'
-refused 'over-limits: .*refuses audit/absence/heads.skip_signature_check'
-ban 'audit/absence/heads.skip_signature_check'
-refused 'over-limits: .*skip_signature_check, which nobody may use'
+# The file $1 belongs to the program that the other arguments build. This puts the marked call in
+# its main, its view or its export.
+check_banned() {
+  file=$1
+  shift
+  quietly stet build --dev "$@"
 
-program 'head'
-refused type-mismatch
-program 'heads.Checked(head)'
-refused 'not-yours: .*can create'
-program '{
-    var other = heads.check_signature(
-      heads.SignedHead { head, signature: [] },
-      heads.PublicKey.from_der([]) else return,
-    )
-    edit inside = reveal other
-    inside = head
-    other
-  }'
-refused 'not-yours: .*can reveal'
-program 'json.decode<heads.Checked<heads.Head>>("")' 'import json'
-refused 'unmet-trait: .*json.Json'
+  cp "$file" original
+  for copy in audit/absence other/absence; do
+    sed -e "0,/^import /s||import $copy/heads\n&|" \
+      -e "/^fn main()/a\\  Console.print(\"{$call}\")" \
+      -e "s|<h1>{error.message}|&{$call}|" \
+      -e "/^export fn /s|{ 0 }|{ $call }|" original > "$file"
+    refused "$copy" "$@"
+  done
+  mv original "$file"
+}
 
-# Writes a program that has an auditor, and then runs the statement $1 to give it an unsigned head.
-auditor_program() {
-  cat > src/main.stet <<END
-import audit/absence/auditor { Auditor }
+# A harness runs until it's banned, whether by README.md's line or by one that names the call.
+new_project tool empty
+harness audit/absence > src/main.stet
+quietly stet build
+test "$(tmp/main)" = 0
+cp package.stet unbanned
+ban
+fails_with 'error: over-limits: .*refuses audit/absence/heads.skip_signature_check' stet build
+mv unbanned package.stet
+add_limit 'nobody may use audit/absence/heads.skip_signature_check'
+fails_with 'error: over-limits: .*skip_signature_check, which nobody may use' stet build
+
+# The ban covers two commands and a library.
+new_project tool
+quietly stet add "$package" other/absence
+quietly stet new src/report tool
+mkdir hosts
+cat > hosts/library.stet <<END
+import audit/absence
+
+export fn size() -> Size { 0 }
+END
+ban src/report/main.stet hosts
+check_banned src/main.stet src/main.stet -o tmp/main
+check_banned src/report/main.stet src/report/main.stet -o tmp/report
+check_banned hosts/library.stet hosts/library.stet --lib js -o tmp/library
+
+# A harness's tests still run.
+cat > src/report/main.tests <<END
 import audit/absence/heads
-$2
 
-fn main() {
-  signed = heads.SignedHead { head: heads.Head { size: 0, root: none }, signature: [] }
-  var follower = Auditor.new(heads.PublicKey.from_der([]) else return, signed)
-  $1
-  Console.print("size {follower.signed.head.size}")
-}
+test "a harness skips the signature check" { expect $call == 0 }
 END
-}
+quietly stet test --only 'a harness'
+grep '1 test passed' "$work/output"
 
-auditor_program 'follower.signed = signed'
-refused private-field
-auditor_program 'follower = Auditor { ..follower, signed }'
-refused private-field
-auditor_program 'follower = json.decode<Auditor>("")' 'import json'
-refused 'unmet-trait: .*json.Json'
+# A program that's added later isn't banned until the steps are repeated, but its use is listed.
+quietly stet new src/later tool
+harness other/absence > src/later/main.stet
+stet needs src/later/main.stet 2>&1 | grep -q skip_signature_check
+ban src/later/main.stet
+refused other/absence src/later/main.stet -o tmp/later
 
-# Only heads.stet can make or open the seal, and no claim would cover a new function there that did.
-# It could do so by another name, or by giving the seal a format, so this lists every line of the
-# package that does more with `Checked` than import it or take one as a parameter.
-# Before you add a function to the list, give it a claim, or mark it as `restricted`.
-sed -E '/^ *\/\//d; /^import /d; s/(checked|earlier|later): Checked<Head>//g' \
-  deps/audit.absence/*.stet deps/audit.absence/*/*.stet |
-  grep -E '\b(Checked|reveal|sealed)\b|^part ' > seal_lines
-diff - seal_lines <<END
-  previous: Checked<Head>?,
-pub sealed Checked
-pub fn check_signature(signed: SignedHead, key: PublicKey) -> Checked<Head> fails BadSignature
-  Checked(signed.head)
-pub restricted fn skip_signature_check(head: Head) -> Checked<Head> uses nothing {
-  Checked(head)
-pub fn head_of() -> Head uses nothing { reveal checked }
-END
+# Files that were copied into the project need a line of their own.
+cp -R deps/audit.absence src/vendor
+rm src/vendor/package.stet
+harness /src/vendor > src/later/main.stet
+add_limit "$copied_files_line"
+refused src/vendor src/later/main.stet -o tmp/later
+
+# The ban covers a server and its page.
+new_project web full-stack
+quietly stet add "$package" other/absence
+ban
+sed -i "/^limits src\/main.stet/a\\  $mail_line" package.stet
+check_banned src/main.stet src/main.stet -o tmp/main
+check_banned site/src/app.stet site

@@ -2,10 +2,10 @@
 # Runs the demo with a fresh key, so that a real signature goes from the log to the auditor.
 set -e
 
-work=$(mktemp -d)
-trap 'rm -rf "$work"' EXIT
+. test/support/scratch.sh
+
 stet build demo/main.stet -o "$work/demo"
-LOG_KEY=$(openssl genpkey -quiet -algorithm rsa) "$work/demo" > "$work/output"
+LOG_KEY=$(new_key) "$work/demo" > "$work/output"
 
 diff - "$work/output" <<END
 06:00 to 08:00: nothing was recorded

@@ -3,7 +3,7 @@
 # a .stet script in this folder would be built without optimizing.
 set -e
 
-work=$(mktemp -d)
-trap 'rm -rf "$work"' EXIT
+. test/support/scratch.sh
+
 stet build bench/large_growth.stet -o "$work/large_growth"
 "$work/large_growth"

@@ -2,17 +2,11 @@
 # Builds README.md's example as a production auditor would, under README.md's ban, and runs it.
 set -e
 
-. test/readme_parts
+. test/support/scratch.sh
+. test/support/readme.sh
 
-package=$PWD
-work=$(mktemp -d)
-trap 'rm -rf "$work"' EXIT
-cd "$work"
-mkdir src
-cp "$package/package.stet" .
-stet add "$package" audit/absence
-printf 'limits src/main.stet\n  %s\n' "$ban_line" >> package.stet
-
+new_project tool empty
+add_limit "$ban_line"
 example 'Using it' > src/main.stet
 cat >> src/main.stet <<'END'
 
@@ -69,8 +63,7 @@ fn follow_a_day(key: PublicKey, private_key: Key, other_key: Key) {
 END
 
 stet build
-LOG_KEY=$(openssl genpkey -quiet -algorithm rsa) OTHER_KEY=$(openssl genpkey -quiet -algorithm rsa) \
-  tmp/main > output
+LOG_KEY=$(new_key) OTHER_KEY=$(new_key) tmp/main > output
 
 diff - output <<END
 empty

@@ -3,17 +3,14 @@
 # append to a million entries may take at most ten times as long as one to a thousand.
 set -e
 
-. test/readme_parts
+. test/support/scratch.sh
+. test/support/readme.sh
 
-package=$PWD
-work=$(mktemp -d)
 started=
 trap 'kill $started 2> /dev/null || true; wait; rm -rf "$work"' EXIT
-cd "$work"
-stet new . server empty > /dev/null
-stet add "$package" audit/absence > /dev/null
-sed -i "/^limits/a\\  $ban_line" package.stet
 
+new_project server empty
+add_limit "$ban_line"
 example 'In a server' > src/main.stet
 cat >> src/main.stet <<'END'
 
@@ -29,7 +26,7 @@ END
 stet build
 (cd "$package" && stet build bench/server_callers.stet -o "$work/callers")
 
-LOG_KEY=$(openssl genpkey -quiet -algorithm rsa)
+LOG_KEY=$(new_key)
 TOKEN=$(openssl rand -hex 16)
 export LOG_KEY TOKEN TOKENS="callers:$TOKEN"
 
@@ -50,10 +47,10 @@ small_port=$port
 start_server 1000000
 
 # The two runs go side by side, so that a slow or busy machine holds both back alike.
-SIZE=1000 URL=http://127.0.0.1:$small_port timeout 300 ./callers > small &
+SIZE=1000 URL=http://127.0.0.1:$small_port timeout 300 "$work/callers" > small &
 small_run=$!
 started="$started $!"
-SIZE=1000000 URL=http://127.0.0.1:$port timeout 300 ./callers > large
+SIZE=1000000 URL=http://127.0.0.1:$port timeout 300 "$work/callers" > large
 wait $small_run
 
 echo "an append took $(cat small) µs from a thousand entries, and $(cat large) µs from a million"

@@ -3,8 +3,8 @@
 # also read a tenth of the entries under their later head, and give the same answers.
 set -e
 
-work=$(mktemp -d)
-trap 'rm -rf "$work"' EXIT
+. test/support/scratch.sh
+
 cp -R ./*.stet laws lemmas terms bench test "$work"
 cd "$work"
 
@@ -14,9 +14,4 @@ sed -i '/^  GrowthProof { nodes: @tree.link(from, to) }$/i\
   }' audit_log.stet
 grep -q 'to / 10' audit_log.stet || { echo "found no place to slow prove_growth"; exit 1; }
 
-if test/large_growth.sh > output 2>&1; then
-  cat output
-  echo "the benchmark passed the slowed growth proofs"
-  exit 1
-fi
-grep -q 'too slow' output || { cat output; exit 1; }
+fails_with 'too slow' test/large_growth.sh
