@@ -1,5 +1,5 @@
 #!/bin/sh
-# Tests the growth benchmark itself. It has to fail on a copy of the package whose growth proofs
+# Tests test/speed.sh itself. It has to fail on a copy of the package whose growth proofs
 # also read a tenth of the entries under their later head, and give the same answers.
 set -e
 
@@ -14,4 +14,4 @@ sed -i '/^  GrowthProof { nodes: @tree.link(from, to) }$/i\
   }' audit_log.stet
 grep -q 'to / 10' audit_log.stet || { echo "found no place to slow prove_growth"; exit 1; }
 
-fails_with 'too slow' test/large_growth.sh
+fails_with 'too slow' test/speed.sh

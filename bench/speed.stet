@@ -1,28 +1,20 @@
-// Checks growth between drawn sizes of a log of a million entries, and prints how long that took.
-// It fails if proofs there are much slower than in a log of a thousand, on the same machine.
-import absence { Entry, Window }
+// Times a log of a million entries: its appends, heads, window proofs and growth proofs. It fails
+// if an answer is wrong, or if a call is much slower than in a log of a thousand, on the same
+// machine.
+import absence
 import json
 import random
 import sha256 { sha256 }
 import absence/audit_log { AuditLog }
 import absence/growth
 import absence/heads
+import /test/support/long_log { gap_before, long_log }
 
 const size = 1_000_000
 const pairs = 10_000
 
 // A million entries make a tree twice as tall as a thousand do, so expect about twice the time.
 const max_slowdown = 5
-
-fn log_of(count: Size) -> AuditLog {
-  var log = AuditLog.new()
-  for i in 0..count {
-    time = Moment.from_seconds(2 * i) + 1us  // A stamp with microseconds is the longest in JSON.
-    log.append(Entry { time, payload: "event {i}".into_bytes() })
-  }
-
-  log
-}
 
 fn draw_sizes(edit rng: random.Rng, log: AuditLog) -> (Size, Size) {
   (a, b) = (rng.below(log.entries.size + 1), rng.below(log.entries.size + 1))
@@ -55,8 +47,7 @@ fn Job.run(self, log: AuditLog, from: Size, to: Size) -> Size {
     :past_head => log.head_at(to).root?.hash[0] else 0
     :exchange => send_and_check(log, from, to)
     :window => {
-      gap = Moment.from_seconds(2 * from)
-      proof = log.prove_empty_at(Window.new(gap, gap), to)
+      proof = log.prove_empty_at(gap_before(from), to)
       if proof.earlier is :neighbor(earlier) { earlier.path.size } else { 0 }
     }
   }
@@ -85,7 +76,8 @@ fn compare(job: Job, small: AuditLog, large: AuditLog) {
   if large_time > small_time * max_slowdown { panic("proofs in the large log are too slow") }
 }
 
-// The whole run gets ten seconds, or on a slower machine the time of a hundred million hashes.
+// The appends and the growth proofs get ten seconds, or on a slower machine the time of a hundred
+// million hashes.
 fn time_limit() -> Duration {
   started = Clock.monotonic()
   var block = [u8(0); 96]
@@ -93,26 +85,59 @@ fn time_limit() -> Duration {
   max(10s, (Clock.monotonic() - started) * 100)
 }
 
-fn main() {
+fn time_growth_proofs(log: AuditLog) {
   started = Clock.monotonic()
-  log = log_of(size)
-
-  built = Clock.monotonic()
   var rng = random.new(1), longest = 0
   for _ in 0..pairs {
     (from, to) = draw_sizes(edit rng, log)
     longest = max(longest, send_and_check(log, from, to))
   }
 
-  finished = Clock.monotonic()
-  Console.print("{pairs} growth proofs built, sent and checked: {finished - built}")
+  Console.print("{pairs} growth proofs built, sent and checked: {Clock.monotonic() - started}")
   Console.print("the longest: {longest} bytes of JSON")
   if longest >= 8000 { panic("a proof is too long") }
+}
 
+fn time_window_proofs(log: AuditLog) {
+  started = Clock.monotonic()
+  head = heads.skip_signature_check(log.head())
+  for gap in 0..=size by 10 {
+    window = gap_before(gap)
+    proof = log.prove_empty(window)
+    if proof.later is :neighbor(later) and later.path.size > 20 { panic("a path is too long") }
+    verdict = absence.check_proof(head, window, proof)
+    if (verdict is :empty_so_far) != (gap == size) { panic("wrong verdict at gap {gap}") }
+  }
+
+  Console.print("{size / 10 + 1} window proofs built and checked: {Clock.monotonic() - started}")
+}
+
+fn time_past_window_proofs(log: AuditLog) {
+  started = Clock.monotonic()
+  for past in 1..=size by 100 {
+    window = gap_before(past / 2)
+    head = heads.skip_signature_check(log.head_at(past))
+    verdict = absence.check_proof(head, window, log.prove_empty_at(window, past))
+    if verdict is not :empty { panic("wrong verdict at size {past}") }
+  }
+
+  Console.print("{size / 100} more, at earlier sizes: {Clock.monotonic() - started}")
+}
+
+fn main() {
+  started = Clock.monotonic()
+  log = long_log(size)
+  Console.print("{size} appends: {Clock.monotonic() - started}")
+  time_growth_proofs(log)
+
+  taken = Clock.monotonic() - started
   limit = time_limit()
-  Console.print("the whole run: {finished - started}, of {limit} allowed")
-  if finished - started >= limit { panic("the run is over its time limit") }
+  Console.print("the appends and the growth proofs: {taken}, of {limit} allowed")
+  if taken >= limit { panic("the run is over its time limit") }
 
-  small = log_of(1000)
+  time_window_proofs(log)
+  time_past_window_proofs(log)
+
+  small = long_log(1000)
   for job in Job.all { compare(job, small, log) }
 }
