@@ -1,14 +1,15 @@
-// Calls README.md's server, whose log starts with SIZE entries. Two callers append at once, while a
-// third audits. It prints an append's mean time in microseconds, and panics if anything's wrong.
+// The callers for test/server_example.sh, whose server starts from `long_log(SIZE)`. Two append at
+// once, while a third audits. This prints an append's mean time in microseconds, and panics if
+// anything's wrong.
 import absence { Entry, Proof, Window }
 import json { Json }
 import keys { Keys }
 import tasks
 import web
-import absence/audit_log { AuditLog }
 import absence/auditor { Auditor }
 import absence/growth { GrowthProof }
 import absence/heads { Head, PublicKey, SignedHead }
+import ./long_log { long_log }
 
 const appends_each = 10_000
 
@@ -54,7 +55,8 @@ fn audit(server: web.Client, key: PublicKey, final_size: Size) -> Head {
   follower.signed.head
 }
 
-fn main() {
+// The script supplies a `main`, since `stet test` would take a file here with one for a script.
+pub fn call_server() {
   size = Size.of(Env.get("SIZE")?.to_int() else -1) else panic("set SIZE")
   server = web.from_env(url: "URL", bearer: "TOKEN")
   private_key = Keys.get_private_key("LOG_KEY") else panic("set LOG_KEY")
@@ -68,11 +70,7 @@ fn main() {
   )
 
   // The log has every entry, at its receipt's index, if a log of just those has the same head.
-  var expected = AuditLog.new()
-  for i in 0..size {
-    expected.append(Entry { time: Moment.from_seconds(2 * i), payload: "event {i}".into_bytes() })
-  }
-
+  var expected = long_log(size)
   for (index, entry) in (first + second).sorted_by(appended => appended.0) {
     if index != expected.entries.size { panic("index {index} is given twice, or follows a gap") }
     expected.append(entry)
