@@ -1,48 +1,110 @@
 # absence
 
-Proves that an append-only audit log has no entry inside a time window. The log gives the two
-entries that bracket the window, each with its inclusion path, or one entry and a boundary marker at
-either end of the log. The auditor checks them against a signed tree head, and can follow the log
-from one head to the next, with proofs that it only grew.
+This Stet package proves that an append-only audit log has no entry inside a time window, so that an
+auditor needn't take the log's word for it. The log keeps its entries in timestamp order, and signs
+a *head*, which commits to all of them. Its proof is the window's two *neighbors*, the entries just
+before and just after it, each with a path of hashes up to that head. At either end of the log, a
+marker stands in for the missing neighbor.
 
-Add it to a program with `stet add PATH/TO/THIS/FOLDER audit/absence`. It needs no grants.
+**Whoever may ask for window proofs can read most of the log.** Each proof shows its neighbors'
+payloads, and the asker chooses the windows, so four proofs can show a whole log of seven entries.
 
-## Using it
+## A first audit
+
+Make a project, and add the package to it. The package needs no grants.
+
+```sh
+stet new door tool empty
+cd door
+stet add PATH/TO/THIS/FOLDER audit/absence
+```
+
+Put this in src/main.stet. It plays both the log and its auditor.
 
 ```stet
+import error
+import keys { Key, Keys }
+import time
 import audit/absence { Entry, Proof, Verdict, Window }
 import audit/absence/audit_log { AuditLog }
-import audit/absence/auditor { Auditor }
-import audit/absence/growth { GrowthProof }
 import audit/absence/heads { Head, PublicKey, SignedHead }
-import json
-import keys { Key, Keys }
 
-data CannotSign {}
-
-// The log's side. `append` fails if the time is before the last entry's.
-fn record(edit log: AuditLog, event: Str) {
-  log.append(Entry { time: Clock.now(), payload: copy event.bytes })
-}
-
+// The log's side. The package never sees the private key.
 fn sign(head: Head, private_key: Key) -> SignedHead {
   :ok(signature) = Keys.sign_with(private_key, :rsa_sha256, head.bytes_to_sign())
-    else fail CannotSign {}
+    else fail error.other("can't sign")
   SignedHead { head, signature }
 }
 
-// `prove_empty` fails if the window holds an entry.
-fn answer(log: AuditLog, private_key: Key, window: Window) -> (SignedHead, Proof) {
-  (sign(log.head(), private_key), log.prove_empty(window))
+// The auditor's side. It fails with the reason if the signature or the proof is wrong.
+fn audit_once(key: PublicKey, window: Window, signed: SignedHead, proof: Proof) -> Verdict {
+  absence.check_proof(heads.check_signature(signed, key), window, proof)
 }
 
-// The newest head, for an auditor that holds the one of size `held`.
+fn at(clock: Str) -> Moment {
+  time.parse("2027-01-07T{clock}:00Z") else panic("not a time")
+}
+
+fn main() {
+  private_key = Keys.get_private_key("LOG_KEY") else fail error.other("set LOG_KEY")
+  :ok(der, _) = Keys.public_parts(private_key) else fail error.other("no public key")
+  key = PublicKey.from_der(der) else fail error.other("not an RSA key of at least 2,048 bits")
+
+  var log = AuditLog.new()
+  for (clock, event) in [("09:00", "unlocked"), ("12:30", "opened"), ("17:00", "locked")] {
+    log.append(Entry { time: at(clock), payload: copy event.bytes })
+  }
+
+  signed = sign(log.head(), private_key)
+  for (opens, closes) in [("10:00", "12:00"), ("12:00", "13:00"), ("18:00", "23:00")] {
+    window = Window.new(at(opens), at(closes))
+    proof = log.prove_empty(window) catch e {
+      Console.print("{opens} to {closes}: {e}")
+      continue
+    }
+
+    Console.print("{opens} to {closes}: {audit_once(key, window, signed, proof).name}")
+  }
+}
+```
+
+Run it with a new key for the log:
+
+```sh
+LOG_KEY="$(openssl genpkey -quiet -algorithm rsa)" stet run
+```
+
+```text
+10:00 to 12:00: empty
+12:00 to 13:00: entry 1 is inside the window
+18:00 to 23:00: empty_so_far
+```
+
+- A window includes both of its ends.
+- The verdict is `:empty_so_far` if the head has no entry after the window. The log may then append
+  one inside it, or may have already if the head is old, so ask again under a later head.
+- `append` fails if the entry is stamped before the last one. This package doesn't store the log, so
+  to load one, append its entries again.
+- A `Proof` and a `SignedHead` can be sent as JSON.
+
+## Following a log
+
+One head alone can't show that the log has dropped an entry and signed again, and that entry's
+window is then `:empty`. To catch that, use an `Auditor`. It holds a head, and only moves to another
+on a `GrowthProof`, which shows that the log did nothing but grow. These lines add to the program
+above:
+
+```stet
+import json
+import audit/absence/auditor { Auditor }
+import audit/absence/growth { GrowthProof }
+
+// The log's side. This gives its newest head to an auditor that holds the one of size `held`.
 fn update(log: AuditLog, private_key: Key, held: Size) -> (SignedHead, GrowthProof) {
   (sign(log.head(), private_key), log.prove_growth(held, log.entries.size))
 }
 
-// The auditor's side. Each call fails with its reason if the server's answer is wrong.
-// It starts from the head that it saved, or the first time from one that the log sends.
+// The auditor starts from the head that it saved, or the first time from one that the log sends.
 fn start(key: PublicKey, saved: Str) -> Auditor { Auditor.new(key, json.decode<SignedHead>(saved)) }
 
 // Returns what to save. A refusal leaves the auditor at the head that it held.
@@ -52,30 +114,16 @@ fn catch_up(edit follower: Auditor, signed: SignedHead, proof: GrowthProof) -> T
 }
 
 // The log makes this proof by `prove_empty_at(window, size)`, with the size of the auditor's head.
-// The auditor may have moved while the proof was on its way, as "After a move" says below.
 fn audit(follower: Auditor, window: Window, proof: Proof) -> Verdict {
   follower.check_proof(window, proof)
 }
-
-// This checks one head alone, so it can't tell if the log has dropped an entry.
-fn audit_once(key: PublicKey, window: Window, signed: SignedHead, proof: Proof) -> Verdict {
-  absence.check_proof(heads.check_signature(signed, key), window, proof)
-}
 ```
 
-- `Window.new(opens, closes)` makes a window, which includes both of its ends.
-- `PublicKey.from_der(bytes)` reads the log's RSA key, of at least 2,048 bits. Get it from somewhere
-  other than the server's answer, and give each log its own.
-- `Proof`, `GrowthProof` and `SignedHead` can be sent as JSON. A `Proof` shows its neighbors'
-  payloads. A `GrowthProof` shows only stamps and hashes, though a hash can confirm a guessed
-  payload.
-- The verdict is `:empty`, or `:empty_so_far` if the head has no entry after the window. The log may
-  then append one inside it, or may have already if the head is old, so ask again under a later
-  head.
 - `head_at(size)` and `prove_empty_at(window, size)` answer as the log did at an earlier size. They
-  and `prove_growth(from, to)` fail with `BeyondLog`, which gives the log's size, if asked for more.
+  and `prove_growth(from, to)` fail with `BeyondLog` if asked for more than the log's size.
   Otherwise growth to a smaller size fails with `Shrinks`.
-- Storing the log isn't part of this package. To load one, append its entries again.
+- A `GrowthProof` can be sent as JSON too. It shows only stamps and hashes, though a hash can
+  confirm a guessed payload.
 
 `follow` checks the signature, and then calls `growth.check_growth(earlier, later, proof)`, which
 takes any two heads that were checked with one log's key. It refuses with the first that applies:
@@ -87,32 +135,30 @@ takes any two heads that were checked with one log's key. It refuses with the fi
 | `:not_linked` | The proof doesn't show that the later head begins with exactly the earlier one's entries | Nobody |
 | `:out_of_order` | An added entry is stamped before the earlier head's latest stamp | Whoever signed them |
 
-demo/main.stet plays both sides, and tries three ways to cheat. The last is to drop an entry, which
-only an auditor that follows the log catches:
+demo/main.stet tries three ways to cheat, the last of which is to drop an entry. To run it from this
+package's folder:
 
     stet build demo/main.stet -o tmp/demo
     LOG_KEY="$(openssl genpkey -quiet -algorithm rsa)" tmp/demo
 
-## After a move
+### After a move
 
-An `Auditor` may move while a proof that it asked for is on its way. So it also accepts a proof
-against its *previous head*, the one that it held before its last move to a larger head. The call is
-the same, and you don't say which head the proof is for.
+An `Auditor` may move while a window proof is on its way. So it also takes a proof against its
+*previous head*, the one that it held before its last move to a larger head. Being offered the same
+head again doesn't change that one, and nor does a refusal. It isn't saved, so an auditor that has
+just started has none.
 
-| The proof was made against | The auditor |
+| The proof was made against | The auditor's `check_proof` |
 |-|-|
 | The head that it holds | Accepts it, as `:empty` or `:empty_so_far` |
 | Its previous head, where it's `:empty` | Accepts it, as `:empty` |
-| Its previous head, where it's `:empty_so_far` | Refuses it as `:out_of_date`, since the move may have added an entry in the window |
+| Its previous head, where it's `:empty_so_far` | Refuses it as `:out_of_date`, whatever the window, since the move may have added an entry there |
 | Any other head | Refuses it |
 
 `:out_of_date` accuses nobody, and says nothing of whether the window is empty. Ask again under the
 held head. Any other refusal gives the reason that applies against that head. An honest log's answer
 can still get one of those if the auditor moved twice while it was on its way, or restarted from a
 later head.
-
-Being offered the same head again doesn't change the previous head, and nor does a refusal. It isn't
-saved, so an auditor that has just started has none.
 
 ## In a server
 
@@ -231,7 +277,8 @@ fn serve(take log: AuditLog) {
   in the future, the log refuses every entry until that time, and the period in between audits as
   `:empty`, though events were turned away in it. An auditor that has followed the log that far
   won't let it take the entry back.
-- **Vet the log's key.** `from_der` reads a modulus that's prime or easy to factor, and anyone can
+- **Get the log's key from somewhere other than the log's answer,** and give each log its own.
+- **Vet that key.** `from_der` reads a modulus that's prime or easy to factor, and anyone can
   then sign heads. `openssl pkey -pubin -inform DER -in KEY -pubcheck -text -noout` refuses one
   that's prime or has a small factor, and prints the key's numbers. Expect 2,048 to 4,096 bits and
   the exponent 65537, since 32,768 bits with an exponent as long take about 30 s for each head. No
@@ -317,7 +364,7 @@ unless someone has found a SHA-256 collision: a case that broke one would contai
 - It keeps its key, and only holds a head whose signature passes with that key. It starts exactly
   when the signature passes, and moves exactly when the growth proof does too. A refusal changes
   nothing.
-- `check_growth` gives the first refusal that applies, in the order of the table in "Using it". For
+- `check_growth` gives the first refusal that applies, in the order of the table in "Following a log". For
   `:out_of_order`, it goes by the earliest and latest stamps that the two heads commit to. That
   those give the same answer as reading the entries is only tested.
 - An entry under a head that it has held is under every head that it moves to, at the same index,

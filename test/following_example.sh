@@ -1,5 +1,6 @@
 #!/bin/sh
-# Builds README.md's example as a production auditor would, under README.md's ban, and runs it.
+# Adds README.md's code for following a log to its first example, in place of that one's `main`.
+# It's built as a production auditor would, under README.md's ban, and meets forged heads.
 set -e
 
 . test/support/scratch.sh
@@ -7,20 +8,22 @@ set -e
 
 new_project tool empty
 add_limit "$ban_line"
-example 'Using it' > src/main.stet
+
+{ example 'A first audit' | sed '/^fn main/,$d'; example 'Following a log'; } > examples
+{ grep '^import ' examples; grep -v '^import ' examples; } > src/main.stet
 cat >> src/main.stet <<'END'
 
 fn main() {
-  private_key = Keys.get_private_key("LOG_KEY") else fail CannotSign {}
-  :ok(der, _) = Keys.public_parts(private_key) else fail CannotSign {}
-  key = PublicKey.from_der(der) else fail CannotSign {}
+  private_key = Keys.get_private_key("LOG_KEY") else panic("no key")
+  :ok(der, _) = Keys.public_parts(private_key) else panic("no key")
+  key = PublicKey.from_der(der) else panic("no key")
 
   var log = AuditLog.new()
-  record(edit log, "opened")
-  recorded = log.entries[0].time
+  recorded = Clock.now()
+  log.append(Entry { time: recorded, payload: copy "opened".bytes })
   for moment in [recorded - 1us, recorded + 1us] {
     window = Window.new(moment, moment)
-    (signed, proof) = answer(log, private_key, window)
+    (signed, proof) = (sign(log.head(), private_key), log.prove_empty(window))
     Console.print(audit_once(key, window, signed, proof).name)
 
     var forged = signed
@@ -28,15 +31,13 @@ fn main() {
     _ = audit_once(key, window, forged, proof) catch e { Console.print("{e}") }
   }
 
-  follow_a_day(key, private_key, Keys.get_private_key("OTHER_KEY") else fail CannotSign {})
+  follow_a_day(key, private_key, Keys.get_private_key("OTHER_KEY") else panic("no key"))
 }
-
-fn at(hour: Int) -> Moment { Moment.from_seconds(3600 * hour) }
 
 fn follow_a_day(key: PublicKey, private_key: Key, other_key: Key) {
   var log = AuditLog.new()
-  for i, hour in [10, 11, 11, 13, 15, 16, 18] {
-    log.append(Entry { time: at(hour), payload: ['a' + u8(i)] })
+  for i, clock in ["10:00", "11:00", "11:00", "13:00", "15:00", "16:00", "18:00"] {
+    log.append(Entry { time: at(clock), payload: ['a' + u8(i)] })
   }
 
   var first = start(key, json.encode(sign(log.head_at(4), private_key)))
@@ -45,7 +46,7 @@ fn follow_a_day(key: PublicKey, private_key: Key, other_key: Key) {
     Console.print("still at {first.signed.head.size}: {e}")
   }
 
-  window = Window.new(at(14), at(14))
+  window = Window.new(at("14:00"), at("14:00"))
   Console.print(audit(first, window, log.prove_empty_at(window, 4)).name)
 
   saved = json.encode(first.signed)
@@ -62,7 +63,7 @@ fn follow_a_day(key: PublicKey, private_key: Key, other_key: Key) {
 }
 END
 
-stet build
+quietly stet build
 LOG_KEY=$(new_key) OTHER_KEY=$(new_key) tmp/main > output
 
 diff - output <<END
