@@ -32,7 +32,6 @@ None.
   one that has any is `:not_linked`.
 - Added entries are compared with the latest stamp anywhere under the earlier head, and not with
   each other. So growth from the empty head is never `:out_of_order`.
-- A head carries no time and no name, so an auditor can't tell how old one is.
 - A key is refused if its DER makes the modulus or the exponent negative, or has an indefinite
   length. Its lengths and numbers may have more leading zeros than DER allows, with a length in at
   most seven bytes.

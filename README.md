@@ -50,7 +50,7 @@ fn main() {
   :ok(der, _) = Keys.public_parts(private_key) else fail error.other("no public key")
   key = PublicKey.from_der(der) else fail error.other("not an RSA key of at least 2,048 bits")
 
-  var log = AuditLog.new()
+  var log = AuditLog.new()  // `append` fails if an entry is stamped before the last one.
   for (clock, event) in [("09:00", "unlocked"), ("12:30", "opened"), ("17:00", "locked")] {
     log.append(Entry { time: at(clock), payload: copy event.bytes })
   }
@@ -83,8 +83,7 @@ LOG_KEY="$(openssl genpkey -quiet -algorithm rsa)" stet run
 - A window includes both of its ends.
 - The verdict is `:empty_so_far` if the head has no entry after the window. The log may then append
   one inside it, or may have already if the head is old, so ask again under a later head.
-- `append` fails if the entry is stamped before the last one. This package doesn't store the log, so
-  to load one, append its entries again.
+- This package doesn't store the log. To load one, append its entries again.
 - A `Proof` and a `SignedHead` can be sent as JSON.
 
 ## Following a log
@@ -135,11 +134,7 @@ takes any two heads that were checked with one log's key. It refuses with the fi
 | `:not_linked` | The proof doesn't show that the later head begins with exactly the earlier one's entries | Nobody |
 | `:out_of_order` | An added entry is stamped before the earlier head's latest stamp | Whoever signed them |
 
-demo/main.stet tries three ways to cheat, the last of which is to drop an entry. To run it from this
-package's folder:
-
-    stet build demo/main.stet -o tmp/demo
-    LOG_KEY="$(openssl genpkey -quiet -algorithm rsa)" tmp/demo
+demo/main.stet tries three ways to cheat, and says at its top how to run it.
 
 ### After a move
 
@@ -267,24 +262,6 @@ fn serve(take log: AuditLog) {
 - Nothing is rolled back under the lock, and a panic in `record` would end the server. `append`
   never panics, and changes nothing if it fails, so do any other work outside that method.
 
-## What's left to you
-
-- **Compare heads with other auditors.** A log can show each auditor a different history, and keep
-  each one growing. They only find out by comparing heads. Two of one size that differ are a
-  `:fork`. If their sizes differ, ask the log for a growth proof, and don't take them to agree until
-  `check_growth` accepts it.
-- **Get the stamps right.** `append` has no limit on how far ahead a stamp is. After one that's far
-  in the future, the log refuses every entry until that time, and the period in between audits as
-  `:empty`, though events were turned away in it. An auditor that has followed the log that far
-  won't let it take the entry back.
-- **Get the log's key from somewhere other than the log's answer,** and give each log its own.
-- **Vet that key.** `from_der` reads a modulus that's prime or easy to factor, and anyone can
-  then sign heads. `openssl pkey -pubin -inform DER -in KEY -pubcheck -text -noout` refuses one
-  that's prime or has a small factor, and prints the key's numbers. Expect 2,048 to 4,096 bits and
-  the exponent 65537, since 32,768 bits with an exponent as long take about 30 s for each head. No
-  check finds every weak key, so also ask how it was made.
-- **Limit the size of an answer** before you decode it. The package has no cap.
-
 ## Skipping the signature check
 
 `check_proof` and `check_growth` take each head as a `Checked<Head>`, which only `heads` can make. A
@@ -326,49 +303,77 @@ The ban can't reach these by itself:
 `stet needs FILE` lists the opt-outs that a program uses, whether or not it's banned. Before you
 ship, check that it doesn't list `skip_signature_check` for any main file, or for a page's folder.
 
+## What's left to you
+
+- **Compare heads with other auditors.** A log can show each auditor a different history, and keep
+  each one growing. Two heads of one size that differ are a `:fork`. If their sizes differ, ask the
+  log for a growth proof, and don't take them to agree until `check_growth` accepts it.
+- **Follow the log closely, and save each head.** Whoever has the log's key can leave an entry out
+  from the start, or drop one before the auditor has a head that covers it. An auditor that restarts
+  from an old head forgets those that came after it. A head carries no time, so nothing in it shows
+  how old it is.
+- **Get the stamps right.** After a stamp that's far in the future, the log refuses every entry
+  until that time, and the period in between audits as `:empty`, though events were turned away in
+  it. An auditor that has followed the log that far won't let it take the entry back. A clock that's
+  set back also turns events away, until it catches up.
+- **Give each log its own key,** since a head doesn't name its log. Get the public key from
+  somewhere other than the log's answer.
+- **Vet that key.** `PublicKey.from_der` reads a modulus that's prime or easy to factor, and anyone
+  can then sign heads. `openssl pkey -pubin -inform DER -in KEY -pubcheck -text -noout` refuses one
+  that's prime or has a small factor, and prints the key's numbers. Expect 2,048 to 4,096 bits and
+  the exponent 65537, since 32,768 bits with an exponent as long take about 30 s for each head. No
+  check finds every weak key, so also ask how it was made.
+- **Limit the size of an answer** before you decode it. The package has no cap.
+
 ## What's proved
 
-An entry is *under* a head if it has an inclusion path to that head's root. The rules marked † hold
-unless someone has found a SHA-256 collision: a case that broke one would contain a collision.
+An entry is *under* a head if it has a path to that head's root. The rules marked † hold unless
+someone has found a SHA-256 collision: a case that broke one would contain a collision. A name in
+parentheses is a law, in the file that its heading gives. Each other rule is claimed on the call or
+the type that it's about.
 
-**Checking a window against one head**
+**`check_proof`, against one head** (laws/one_head.stet)
 
 - In an accepted proof, the two neighbors are under the head, and next to each other. A marker is
   accepted only at its own end of the log.
 - The earlier neighbor is stamped before the window opens, and the later one after it closes.
 - No proof is accepted for a window that has an entry under the head, even if a dishonest log signs
-  unsorted entries. †
+  unsorted entries. † (`no_entry_is_hidden`)
 - No proof is refused as `:out_of_date`.
 
-**An honest log, kept in an `AuditLog`**
+**An honest log, kept in an `AuditLog`** (laws/honest_log.stet)
 
 - `append` adds to the end, and refuses only a backdated entry, which changes nothing. The log stays
   in timestamp order, and none of its methods changes or removes an entry.
 - Each of its entries is under its head.
+- No proof is accepted against its head for a window that holds one of them. †
+  (`no_logged_entry_is_hidden`)
 - A neighbor that's accepted against its head is the entry that it has at that index. †
+  (`neighbor_is_genuine`)
 - It makes a proof exactly when the window is empty, and that proof is accepted against its head.
-  The verdict is `:empty` exactly when it has an entry after the window.
-- After the verdict `:empty`, all that it appends is stamped after the window. †
+  It's `:empty` exactly when the log has an entry after the window. (`empty_window_is_accepted`)
+- After `:empty`, all that it appends is stamped after the window. † (`empty_verdict_is_final`)
 - `head_at` and `prove_empty_at` give exactly what `head` and `prove_empty` gave at that size.
+  (`past_is_unchanged`)
 - It makes a growth proof from any of its sizes to an equal or larger one, and that proof is
-  accepted.
+  accepted. (`honest_growth_is_accepted`)
 - No forged proof gets it accused. A window proof is never `:log_unordered`. A growth proof other
   than its own is `:not_linked`, or `:older` if the smaller head is given second. †
+  (`honest_log_is_not_blamed`, `honest_growth_is_not_blamed`)
 - Its proof against an auditor's held or previous head is accepted, or else is `:out_of_date`.
-- A call fails with `BeyondLog` exactly when it asks for more than the log's size.
-- `BeyondLog` gives the log's size, `Backdated` the last entry's time, and `NotEmpty` the index of
-  the window's first entry.
+  (`honest_answer_is_not_blamed`)
+- `BeyondLog` is given exactly when a call asks for more than the log's size, and holds that size.
+  `Backdated` holds the last entry's time, and `NotEmpty` the index of the window's first entry.
 
-**An `Auditor`, even if the log is dishonest**
+**An `Auditor`, even if the log is dishonest** (laws/following.stet)
 
 - It keeps its key, and only holds a head whose signature passes with that key. It starts exactly
   when the signature passes, and moves exactly when the growth proof does too. A refusal changes
   nothing.
-- `check_growth` gives the first refusal that applies, in the order of the table in "Following a log". For
-  `:out_of_order`, it goes by the earliest and latest stamps that the two heads commit to. That
-  those give the same answer as reading the entries is only tested.
+- `check_growth` gives the first refusal that applies, in the order of the table in "Following a
+  log". For `:out_of_order`, it goes by the earliest and latest stamps that the two heads commit to.
 - An entry under a head that it has held is under every head that it moves to, at the same index,
-  and no other entry is at that index. †
+  and no other entry is at that index. † (`followed_entry_is_kept`)
 - It starts with no previous head. On a move to a larger head, the one that it left becomes its
   previous head, and nothing else changes that.
 - It accepts exactly the window proofs that `check_proof` accepts against the head that it holds, or
@@ -376,60 +381,54 @@ unless someone has found a SHA-256 collision: a case that broke one would contai
 - It refuses a proof as `:out_of_date` exactly when `check_proof` calls it `:empty_so_far` against
   its previous head. Any other refusal has `check_proof`'s reason against the head that it holds.
 - It accepts no proof, against either head, for a window that has an entry under the head that it
-  holds. †
+  holds. † (`answer_hides_nothing`)
 - Once it has called a window `:empty`, no head that it moves to has an entry in that window. †
+  (`followed_window_stays_empty`)
 
-**Signatures, keys and input**
+**Signatures and keys** (laws/signatures.stet)
 
 - `check_signature` accepts a head exactly when its signature is valid by RFC 8017 (PKCS #1 v1.5,
   with SHA-256) for the bytes in "The hashes", and returns that same head.
-- One signature can't pass for two heads under one key. †
+- No two heads have the same bytes to sign, so one signature can't pass for two under one key. †
+  (`heads_are_signed_apart`, `signature_serves_one_head`)
 - `PublicKey.from_der` returns a key exactly when the bytes have the form of an RSA key, with an odd
   modulus of 2,048 to 2^46 bits, and an odd exponent that's at least 3 and less than the modulus.
   The key has those two numbers.
-- A `Proof`, a `GrowthProof` and a `SignedHead` read back from their JSON unchanged.
-- These calls end, and never panic, whatever they're given: `check_signature`, `check_proof`,
-  `check_growth`, `PublicKey.from_der`, an `Auditor`'s calls, the log's `append` and its calls that
-  give heads and proofs, and `json.decode` of a `Proof`, a `GrowthProof` or a `SignedHead`.
 
-The laws that span both sides are in laws/. The terms that the claims use are in terms/, and
-the steps that prove them are in lemmas/.
+**Any input** (laws/messages.stet)
 
-## Where the proofs stop
+- A `Proof`, a `GrowthProof` and a `SignedHead` read back from their JSON unchanged. Decoding one
+  from any bytes ends, and never panics. (`answer_survives_json`, `any_json_can_be_read`)
+- These calls also end, and never panic, whatever they're given: `check_signature`, `check_proof`,
+  `check_growth`, `PublicKey.from_der`, an `Auditor`'s calls, and the log's `append` and its calls
+  that give heads and proofs.
 
-- They're about the heads that one auditor accepted. Whoever has the log's key can leave an entry
-  out from the start, drop one before the auditor has a head that covers it, or show another auditor
-  another history. An auditor that restarts from an old head forgets those that came after it. With
-  `check_proof` alone, even an entry that an earlier head had can be dropped, and its window is then
-  `:empty`.
-- They show what a head commits to, and not that the log still stores those entries or will hand
-  them over.
-- They don't show that a signature is hard to forge, or a collision hard to find. A modulus that's
-  prime or easy to factor is still read as a key, and anyone can then sign heads.
-- They take the claims of Stet's SHA-256, big integers and JSON as given.
-- They assume that memory and time don't run out. The package doesn't limit the size of a server's
-  answer, and a longer key takes longer to check.
+The proofs are about the heads that one auditor accepted, and cover none of what's left to you
+above. They show what a head commits to, and not that the log still stores those entries or will
+hand them over. They don't show that a signature is hard to forge, or a collision hard to find. They
+take the claims of Stet's SHA-256, big integers and JSON as given, and assume that memory and time
+don't run out.
+
+No cryptographer has reviewed this package, or the SHA-256 and big integers that it uses.
 
 ## What's only tested
 
-- That the models say what the standards do. Keys, signatures and hashes from other implementations
-  are tried, and the tree is compared with RFC 9162's definition.
-- That the ban stops a build. A script follows the steps above in new projects, with commands, a
+- The claims' definitions, in terms/, say what the standards do. The code is tried on other
+  implementations' keys, signatures and hashes, and compared with RFC 9162's definition of the tree.
+- The ban stops a build. test/ban.sh follows the steps above in new projects, with commands, a
   library, a server and a page.
-- That `check_signature` and the marked call are the only ways to get a `Checked<Head>`, and that no
-  other package can change or decode an `Auditor`.
-- The JSON's layout, and which reason `check_proof` gives, apart from the rules on `:log_unordered`
-  and `:out_of_date` above.
-- That a dishonest log which hashes correctly gets the refusal that reading its entries would give.
-- That both examples above build under the ban, and run. The server is called by two writers and an
+- `check_signature` and the marked call are the only ways to get a `Checked<Head>`, and no other
+  package can change or decode an `Auditor`. test/forged_heads.sh tries the other ways.
+- The JSON keeps its layout, and the failures keep their words. Which reason `check_proof` gives is
+  also only tested, apart from the rules on `:log_unordered` and `:out_of_date` above.
+- A dishonest log that hashes correctly gets the refusal that reading its entries would give.
+- The three examples above build under the ban, and run. The server is called by two writers and an
   auditor at once. Their scripts and the demo's need `openssl`, and the server's also `python3`.
-- Speed. A log of a million short entries took 2 s to build and 150 MB, and building and checking a
-  proof took 8 µs. Getting two of its heads, and building, sending and checking their growth proof,
-  took 12 µs, and the longest such proof was under 3 KB of JSON. A script fails if getting a head,
-  building a proof, or a growth proof's whole trip takes over five times as long at a million
-  entries as at a thousand.
-
-No cryptographer has reviewed this package, or the SHA-256 and big integers that it uses.
+- Speed is measured. A million short entries took 2 s to append and 150 MB, and building and
+  checking a proof took 8 µs. Getting two of its heads, and building, sending and checking their
+  growth proof, took 12 µs, and the longest such proof was under 3 KB of JSON. test/speed.sh fails
+  if getting a head, building a proof, or a growth proof's whole trip takes over five times as long
+  at a million entries as at a thousand.
 
 ## The hashes
 

@@ -1,5 +1,9 @@
 // Plays both sides of an audit of a door's log, which talk to each other only in JSON.
-// LOG_KEY holds the log's RSA private key, in PEM.
+// LOG_KEY holds the log's RSA private key, in PEM. To run it from the package's folder:
+//
+//     stet build demo/main.stet -o tmp/demo
+//     LOG_KEY="$(openssl genpkey -quiet -algorithm rsa)" tmp/demo
+
 import absence { Entry, Proof, Window }
 import json
 import keys { Key, Keys }
