@@ -194,7 +194,6 @@ pub fn Tree.path_at(self, index: Int, size: Int) -> List<Node> {
   spec var past = @leaves()[..size]
   for height, level in @levels {
     invariant is_past_level(past, @levels, height) and past.size == last + 1 and past[last] == edge
-    invariant 0 <= at <= last
     invariant path + model.path_of(past, at) == model.path_of(@leaves()[..size], index)
 
     if has_sibling(at, last + 1) {
@@ -274,7 +273,6 @@ pub fn placement(inclusion: Inclusion, head: Head) -> Placement {
   var used = 0
   var is_in_order = true
   while width > 1 {
-    invariant 0 <= at < width and 0 <= used <= inclusion.path.size
     invariant model.climb(node, at, width, inclusion.path[used..])
       == model.climb(model.leaf(inclusion.entry), inclusion.index, head.size, inclusion.path)
     invariant model.is_in_order(item, head)

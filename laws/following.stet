@@ -56,6 +56,7 @@ pub proof fn answer_hides_nothing(holder: Auditor, window: Window, proof: Proof,
   link = holder.previous_link()
   growth_lemmas.entry_is_traced(hidden, link, previous, held)
   if hidden.index < previous.size {
+    // The previous head has this entry too, and the proof hides nothing there.
     valid_proof_hides_nothing(previous, window, proof, history.traced(hidden, link, previous, held))
   } else {
     // The move added this entry, so it's stamped no earlier than the later neighbor.
